@@ -1,0 +1,83 @@
+// Reads the organizer's star list, a CSV file whose first row names its columns.
+
+import csv
+import unicode
+import ./angles
+import ./sky { Position, Star }
+
+pub data Mistake { line: Int, message: Text }
+
+// Right ascension comes in either unit. The column's name says which, since a value such as 12
+// could be either.
+table RightAscensionUnit | column: Str | full_circle: F64 | expected: Str {
+  hours                  | "ra"        | 24.0             | "hours from 0 to 24 (for degrees, call the column ra_deg)"
+  degrees                | "ra_deg"    | 360.0            | "degrees from 0 to 360"
+}
+
+// Where each value is in a row.
+data Columns {
+  name: Int?,
+  right_ascension: Int,
+  unit: RightAscensionUnit,
+  declination: Int,
+  magnitude: Int,
+}
+
+pub fn parse(text: Str) -> List<Star> {
+  read_rows(text) catch csv.ParseError(e) {
+    fail Mistake { line: e.line, message: "{e.kind.message()}" }
+  }
+}
+
+fn read_rows(text: Str) -> List<Star> {
+  var reader = csv.named_reader(text, ','), stars = List<Star>()
+  columns = find_columns(reader.names, reader.line)
+  while reader.next() { stars.push(parse_star(reader.row, columns, reader.line)) }
+  if stars.is_empty() {
+    fail Mistake { line: reader.line, message: "the list has no stars" }
+  }
+
+  stars
+}
+
+fn find_columns(header: [Text], line: Int) -> Columns {
+  names = header.map(name => name.trim().lower_ascii())
+  for name in ["name", "ra", "ra_deg", "dec", "mag"] {
+    if names.count(other => other == name) > 1 {
+      fail Mistake { line, message: "two columns are called {name}" }
+    }
+  }
+
+  unit = RightAscensionUnit.all.first_where(each_unit => names.has(each_unit.column)) else :hours
+  Columns {
+    name: names.find("name"),
+    right_ascension: required_column(names, unit.column, line),
+    unit,
+    declination: required_column(names, "dec", line),
+    magnitude: required_column(names, "mag", line),
+  }
+}
+
+fn required_column(names: [Text], name: Str, line: Int) -> Int {
+  names.find(name) else fail Mistake { line, message: "no column is called {name}" }
+}
+
+fn parse_star(row: [Text], columns: Columns, line: Int) -> Star {
+  unit = columns.unit
+  in_units = angles.parse_between(row[columns.right_ascension].trim(), 0.0, unit.full_circle)
+    else fail Mistake { line, message: "{unit.column} has to be {unit.expected}" }
+  declination = angles.parse_between(row[columns.declination].trim(), -90.0, 90.0)
+    else fail Mistake { line, message: "dec has to be degrees from -90 to 90" }
+  magnitude = parse_magnitude(row[columns.magnitude])
+    else fail Mistake { line, message: "mag has to be a number from -30 to 30" }
+
+  Star {
+    name: if columns.name is some(at) { unicode.trim(row[at]) } else { "" },
+    position: Position { right_ascension: in_units * (360.0 / unit.full_circle), declination },
+    magnitude,
+  }
+}
+
+fn parse_magnitude(cell: Str) -> sky.Magnitude? {
+  sky.to_magnitude(try cell.trim().replace("−", "-").to_float())
+}

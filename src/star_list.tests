@@ -1,0 +1,46 @@
+fn star(name: Str, right_ascension: F64, declination: F64, magnitude: sky.Magnitude) -> Star {
+  Star { name, position: Position { right_ascension, declination }, magnitude }
+}
+
+fn mistake_in(text: Str) -> Text {
+  _ = parse(text) catch e { return "{e.line}: {e.message}" }
+  "none"
+}
+
+test "stars are read in order, with or without a name" {
+  expect parse("name,ra,dec,mag\nSirius,6:45,-16:45,-1.46\n,0.5,+3,5\n")
+    == [star("Sirius", 101.25, -16.75, -1460), star("", 7.5, 3.0, 5000)]
+}
+
+test "columns are found by name, and others are ignored" {
+  expect parse("\u{feff}Mag, id, DEC, ra_deg\r\n2.5, 7, 10, 300\r\n")
+    == [star("", 300.0, 10.0, 2500)]
+}
+
+test "a mistake is reported with its line" {
+  start = "name,ra,dec,mag\nA,1,2,3\n\n"
+  expect mistake_in("{start}B,101.3,2,3")
+    == "4: ra has to be hours from 0 to 24 (for degrees, call the column ra_deg)"
+  expect mistake_in("{start}B,1,{each("90.1", "-91", "", "north")},3")
+    == "4: dec has to be degrees from -90 to 90"
+  expect mistake_in("{start}B,1,2,{each("nan", "inf", "", "99.9")}")
+    == "4: mag has to be a number from -30 to 30"
+  expect mistake_in("{start}B,1,2").starts_with("4: ")
+  expect mistake_in("ra_deg,dec,mag\n361,0,0") == "2: ra_deg has to be degrees from 0 to 360"
+}
+
+test "a list needs its columns and a star" {
+  expect mistake_in("") == "1: no column is called ra"
+  expect mistake_in("ra,dec\n1,2\n") == "1: no column is called mag"
+  expect mistake_in("ra,RA,dec,mag\n1,2,3,4\n") == "1: two columns are called ra"
+  expect mistake_in("ra,dec,mag\n") == "1: the list has no stars"
+}
+
+test "a row is read just when each number is in range" (ra: i8, dec: i8, mag: i8) {
+  text = "ra,dec,mag\n{ra},{dec},{mag}"
+  if 0 <= ra <= 24 and -90 <= dec <= 90 and -30 <= mag <= 30 {
+    expect parse(text) == [star("", F64(ra) * 15.0, F64(dec), Int(mag) * 1000)]
+  } else {
+    expect parse(text) fails Mistake { line: 2, .. }
+  }
+}
