@@ -1,0 +1,20 @@
+// Textbook astronomy for other tests to compare with. It calls none of the program's code.
+// The formulas are from Meeus, Astronomical Algorithms, chapters 12 and 13.
+
+// Returns the sidereal time at a longitude, in degrees.
+pub fn sidereal_time(moment: Moment, longitude: F64) -> F64 {
+  days_since_j2000 = F64(moment.seconds() - 946_728_000) / 86_400.0
+  (280.46061837 + 360.98564736629 * days_since_j2000 + longitude).floor_mod(360.0)
+}
+
+pub fn altitude(latitude: F64, declination: F64, hour_angle: F64) -> F64 {
+  (phi, delta) = (latitude.to_radians(), declination.to_radians())
+  sine = phi.sin() * delta.sin() + phi.cos() * delta.cos() * hour_angle.to_radians().cos()
+  sine.clamp(-1.0, 1.0).asin().to_degrees()  // Rounding can leave the sine just past 1.
+}
+
+// Meeus's example 12.a: 13h 10m 46.4s, on 10 April 1987.
+expect sidereal_time(Moment.from_seconds(545_011_200), 0.0).is_near(197.6932, 0.001)
+
+// His example 13.b: Venus from Washington.
+expect altitude(38.9214, -6.7199, 64.3521).is_near(15.1249, 0.001)
