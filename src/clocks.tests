@@ -1,0 +1,25 @@
+// Returns the labels of a zone's settings in 2025.
+fn settings(name: Str) -> Text {
+  clocks = find(name, Moment.from_seconds(1_735_689_600)) else return "unknown"
+  summer = clocks.summer else return clocks.standard.label()
+  "{clocks.standard.label()} {summer.label()}"
+}
+
+test "an offset is taken as it is" {
+  expect settings(each("0", "UTC", "UTC+0")) == "UTC"
+  expect settings(each("+5:30", "5.5", "UTC+05:30")) == "UTC+5:30"
+  expect settings(each("-3:30", "UTC−3:30")) == "UTC−3:30"
+}
+
+test "a named zone has its summer time, in either hemisphere" {
+  expect settings("Asia/Kathmandu") == "UTC+5:45"
+  expect settings("America/Denver") == "UTC−7 UTC−6"
+  expect settings("Australia/Lord_Howe") == "UTC+10:30 UTC+11"
+
+  // The database calls Ireland's winter the exception.
+  expect settings("Europe/Dublin") == "UTC UTC+1"
+}
+
+test "what isn't a zone is refused" {
+  expect settings(each("", "Mars/Olympus", "+15", "-13", "5.30", "+0530")) == "unknown"
+}
