@@ -7,3 +7,24 @@ pub const center = Point { x: 0.0, y: 0.0 }
 pub fn Point.distance_to(self, other: Point) -> F64 { (@x - other.x).hypot(@y - other.y) }
 
 pub fn Point.radius(self) -> F64 { @distance_to(center) }
+
+// Steps of this length make a curve look smooth in print.
+pub const longest_step = 1.0
+
+// Follows a curve as its parameter goes from `start` to `end`, and returns points on it. They're at
+// most `longest_step` apart, except where the curve jumps.
+pub fn follow(start: F64, end: F64, point_at: fn(F64) -> Point) -> List<Point> {
+  var points: List<Point> = [point_at(start)], reached = start, pending: List<F64> = [end]
+  while pending.pop() is some(next) {
+    point = point_at(next)
+    is_far = point.distance_to(points[points.size - 1]) > longest_step
+    if is_far and (next - reached).abs() > 1e-9 {
+      pending.extend([next, (reached + next) / 2.0])
+    } else {
+      points.push(point)
+      reached = next
+    }
+  }
+
+  points
+}

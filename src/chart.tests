@@ -1,0 +1,81 @@
+import ./sky { Figure, Star }
+
+const london = Projection { latitude: 51.5 }
+
+fn star(name: Str, right_ascension: F64, declination: F64, magnitude: Magnitude = 0) -> Star {
+  Star { name, position: Position { right_ascension, declination }, magnitude }
+}
+
+// Returns a sky whose one figure runs through all of its stars.
+fn joined(stars: [Star]) -> Sky {
+  Sky { stars, figures: [Figure { name: "All", strokes: [List.filled_by(stars.size, at => at)] }] }
+}
+
+test "stars are dropped or thinned, and each is counted once" {
+  stars: List<Star> = [
+    star("hidden", 96.0, -52.7),
+    star("faint", 0.0, 20.0, 5000),
+    star("bright", 0.1, 20.1, 1000),
+    star("fainter, in a figure", 0.2, 20.0, 6000),
+    star("faintest, alone", 180.0, 20.0, 7000),
+  ]
+  chart = plot(Sky { stars, figures: [Figure { name: "Dot", strokes: [[3]] }] }, london, 1)
+  expect chart.dots.map(dot => dot.name) == ["bright", "fainter, in a figure", "faintest, alone"]
+  expect (chart.never_rise, chart.thinned) == (1, 1)
+}
+
+test "a figure's line runs from star to star" {
+  chart = plot(joined([star("a", 350.0, 10.0), star("b", 20.0, 30.0)]), london, 1)
+  [curve] = chart.drawings[0].curves else panic("one line is one curve")
+  expect curve[0].distance_to(chart.dots[0].point) < 1e-6
+  expect curve[curve.size - 1].distance_to(chart.dots[1].point) < 1e-6
+}
+
+test "a line to a star that never rises stops at the edge" {
+  chart = plot(joined([star("a", 0.0, -20.0), star("b", 0.0, -60.0)]), london, 1)
+  expect chart.dots.map(dot => dot.name) == ["a"]
+  [curve] = chart.drawings[0].curves else panic("one line is one curve")
+  expect sky_radius - 1.0 < curve[curve.size - 1].radius() <= sky_radius
+}
+
+test "a figure that never rises isn't drawn" {
+  expect plot(joined([star("a", 0.0, -50.0), star("b", 0.0, -60.0)]), london, 1).drawings.is_empty()
+}
+
+test "a line through the far pole doesn't cut across the disc" {
+  chart =
+    plot(joined([star("a", 0.0, -80.0), star("b", 180.0, -75.0)]), Projection { latitude: 0.0 }, 1)
+  for curve in chart.drawings[0].curves {
+    for at in 1..curve.size { expect curve[at].distance_to(curve[at - 1]) <= 1.0 }
+  }
+}
+
+type WholeDegrees = Int where -90 <= it <= 90
+type Column = Int where 0 <= it <= 3
+data Sample { column: Column, declination: WholeDegrees, magnitude: Magnitude, is_in_figure: Bool }
+
+test "every figure star that rises is plotted, and no star that doesn't rise" (
+  latitude: WholeDegrees,
+  samples: List<Sample>,
+) {
+  var heavens = Sky { stars: [] }
+  for index, sample in samples {
+    heavens.stars.push(
+      star("{index}", F64(sample.column), F64(sample.declination), sample.magnitude)
+    )
+    if sample.is_in_figure {
+      heavens.figures.push(Figure { name: "{index}", strokes: [[index]] })
+    }
+  }
+
+  chart = plot(heavens, Projection { latitude: F64(latitude) }, 1)
+  expect chart.dots.size + chart.never_rise + chart.thinned == samples.size
+  for index, sample in samples {
+    is_plotted = chart.dots.any(dot => dot.name == "{index}")
+    if sample.declination <= latitude - 90 or sample.declination >= latitude + 90 {
+      expect not is_plotted
+    } else if sample.is_in_figure {
+      expect is_plotted
+    }
+  }
+}
