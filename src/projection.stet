@@ -23,7 +23,7 @@ fn Projection.side(self) -> F64 {
   if @is_southern() { -1.0 } else { 1.0 }
 }
 
-fn Projection.millimeters_per_degree(self) -> F64 { sky_radius / (180.0 - @latitude.abs()) }
+pub fn Projection.millimeters_per_degree(self) -> F64 { sky_radius / (180.0 - @latitude.abs()) }
 
 pub fn Projection.point(self, angle: F64, radius: F64) -> Point {
   radians = angle.to_radians()
