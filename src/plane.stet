@@ -8,6 +8,9 @@ pub fn Point.distance_to(self, other: Point) -> F64 { (@x - other.x).hypot(@y - 
 
 pub fn Point.radius(self) -> F64 { @distance_to(center) }
 
+// Returns the degrees clockwise from straight down to this point, as SVG's rotate counts them.
+pub fn Point.turn(self) -> F64 { (-@x).atan2(@y).to_degrees() }
+
 // Steps of this length make a curve look smooth in print.
 pub const longest_step = 1.0
 

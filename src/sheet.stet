@@ -65,7 +65,7 @@ pub fn text_at(point: Point, size: F64, words: Str, turn: F64 = 0.0) -> Html {
 
 // Returns text that's upright when its part of the wheel is at the bottom.
 pub fn ring_text(point: Point, size: F64, words: Str) -> Html {
-  text_at(point, size, words, (-point.x).atan2(point.y).to_degrees())
+  text_at(point, size, words, point.turn())
 }
 
 // Returns an angle as a map gives it, such as 33.87° S.

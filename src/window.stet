@@ -43,3 +43,11 @@ pub fn horizon_point(view: Projection, azimuth: F64) -> Point {
   from_pole = (-from_meridian.cos() * latitude.cos()).acos().to_degrees()
   view.point(hour_angle, from_pole * view.millimeters_per_degree())
 }
+
+// Returns a step of 1 mm that leads straight out of the window at an azimuth.
+pub fn outward(view: Projection, azimuth: F64) -> Point {
+  // The sky is seen from below, so azimuth runs counterclockwise in both hemispheres.
+  (before, after) = (horizon_point(view, azimuth - 1.0), horizon_point(view, azimuth + 1.0))
+  length = before.distance_to(after)
+  Point { x: (before.y - after.y) / length, y: (after.x - before.x) / length }
+}

@@ -50,3 +50,13 @@ test "the side of the equator is at the bottom" {
   expect horizon_point(Projection { latitude: each(0.0, 51.5) }, 180.0).distance_to(bottom) < 1e-9
   expect horizon_point(Projection { latitude: -33.87 }, 0.0).distance_to(bottom) < 1e-9
 }
+
+test "a step outward from the horizon leaves the window" {
+  view = Projection { latitude: each(latitudes) }
+  polygon = outline(view)
+  for azimuth in 0..360 by 45 {
+    (point, step) = (horizon_point(view, F64(azimuth)), outward(view, F64(azimuth)))
+    expect step.radius().is_near(1.0, 1e-9)
+    expect not encloses(polygon, Point { x: point.x + step.x, y: point.y + step.y })
+  }
+}
