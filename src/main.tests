@@ -1,0 +1,98 @@
+// These tests run the real main on a simulated machine.
+import server/scenarios { CommandResult, check_concurrent, read_file, run_command }
+
+const oslo = "--latitude 59.9 --longitude 10.75 --zone Europe/Oslo"
+const sydney = "--latitude -33.87 --longitude 151.21 --zone +10"
+
+const star_csv = """
+  name,ra,dec,mag
+  Mizar,13:23.9,+54:56,2.23
+  Alcor,13:25.2,+54:59,3.99
+  Canopus,6:24.0,-52:42,-0.74
+  """
+
+fn with_tool(scene: fn()) {
+  files: [(Str, [u8])] = [
+    ("stars", star_csv),
+    ("figures", "Rider: Alcor"),
+    ("bad", "ra,dec,mag\n1,95,3"),
+  ]
+  scenarios.run(main, autostart: false, files: files, scene)
+}
+
+fn saved(path: Str) -> Text { read_file(path) else panic("{path} wasn't saved") }
+
+fn refusal(exit_code: u8, message: Str) -> CommandResult {
+  CommandResult { exit_code, stderr: "star-wheel: {message}\n" }
+}
+
+test "it saves two discs, and says what it left out" with scenarios {
+  with_tool(() => {
+    expect run_command("{oslo} --stars stars --per-patch 1 --out o") == CommandResult {
+      stdout: "Plotted 1 star and 0 figures. Left out: 1 never rising, 1 thinned.\n",
+    }
+
+    expect saved("o/stars.svg").contains("Mizar") and not saved("o/stars.svg").contains("Alcor")
+    expect saved("o/cover.svg").contains("summer time, UTC+2")
+
+    expect run_command("{oslo} --stars stars --figures figures --per-patch 1 --out o").stdout
+      == "Plotted 2 stars and 1 figure. Left out: 1 never rising, 0 thinned.\n"
+    expect saved("o/stars.svg").contains("Alcor")
+  })
+}
+
+test "a mistake in a list is reported, and nothing is saved" with scenarios {
+  with_tool(() => {
+    expect run_command("{oslo} --stars bad --out o")
+      == refusal(1, "bad: line 2: dec has to be degrees from -90 to 90")
+    expect run_command("{oslo} --stars stars --figures bad --out o")
+      == refusal(1, "bad: line 1: expected FIGURE: STAR, STAR, ...")
+    expect run_command("{oslo} --stars none --out o") == refusal(2, "none: no such file or folder")
+    expect read_file("o/stars.svg") is none and read_file("o/cover.svg") is none
+  })
+}
+
+test "an option that's out of range is refused" with scenarios {
+  (name, value) = each(
+    ("--latitude", "90.1"),
+    ("--latitude", "nan"),
+    ("--longitude", "-181"),
+    ("--zone", "Oslo"),
+    ("--per-patch", "0"),
+    ("--per-patch", "92337203685477580"),
+  )
+  with_tool(() => {
+    result = run_command("{oslo} --stars stars --out o {name} {value}")
+    expect result.exit_code == 2 and result.stderr.contains(name)
+  })
+}
+
+test "a longitude with the wrong sign gets a warning" with scenarios {
+  with_tool(() => {
+    result = run_command("--latitude 40 --longitude 105 --zone -7 --stars stars --out o")
+    expect result.exit_code == 0 and result.stderr.contains("West is negative")
+  })
+}
+
+test "a folder that can't be made is reported" with scenarios {
+  with_tool(() => {
+    result = run_command("{oslo} --stars stars --out stars")
+    expect result.exit_code == 3 and result.stdout == ""
+  })
+}
+
+test "a run that's cut short never leaves discs from two wheels" with scenarios {
+  with_tool(() => {
+    expect run_command("{oslo} --stars stars --out o").exit_code == 0
+    simulate(() => { _ = run_command("{sydney} --stars stars --out o") })
+    if read_file("o/cover.svg") is some(cover_disc) {
+      expect cover_disc.contains("59.9° N") == saved("o/stars.svg").contains("59.9° N")
+    }
+  })
+}
+
+test "two runs at once leave one run's pair of discs" with scenarios {
+  with_tool(() => {
+    check_concurrent("{oslo} --stars stars --out o", "{sydney} --stars stars --out o")
+  })
+}
