@@ -21,7 +21,7 @@ pub data Chart {
   thinned: Int,
 }
 
-pub fn plot(heavens: Sky, view: Projection, per_patch: Size) -> Chart {
+pub fn plot(heavens: Sky, view: Projection, per_patch: thinning.Limit) -> Chart {
   figure_stars = Set.of(heavens.figures.flat_map(figure => figure.strokes.join([])))
   var candidates = List<Candidate>()
   for index, star in heavens.stars {

@@ -14,6 +14,7 @@ import ./projection { Projection }
 import ./sky { Sky }
 import ./star_disc
 import ./star_list { Mistake }
+import ./thinning
 
 // Makes a two-piece rotating star chart for one town.
 data Options {
@@ -23,7 +24,7 @@ data Options {
   town: Text = "Star Wheel",      // the name on the cover
   stars: cli.File,                // a CSV star list, with the columns name, ra, dec and mag
   figures: cli.File?,             // constellations, in lines such as "Lyra: Vega, Sheliak, Sulafat"
-  per_patch: PerPatch = 4,        // how many stars an 8 mm square holds before it's thinned
+  per_patch: thinning.Limit = 4,  // how many stars an 8 mm square holds before it's thinned
   out: cli.File,                  // the folder for stars.svg and cover.svg
 }
 
@@ -34,8 +35,6 @@ Options is cli.Cli {
   town as "--town NAME",
   out as "--out DIR"
 }
-
-type PerPatch = Size where it >= 1, "has to be at least 1"
 
 type Failure = bad_list(LogLine) | bad_option(LogLine) | not_saved(LogLine)
 

@@ -59,11 +59,17 @@ test "an option that's out of range is refused" with scenarios {
     ("--longitude", "-181"),
     ("--zone", "Oslo"),
     ("--per-patch", "0"),
-    ("--per-patch", "92337203685477580"),
   )
   with_tool(() => {
     result = run_command("{oslo} --stars stars --out o {name} {value}")
     expect result.exit_code == 2 and result.stderr.contains(name)
+  })
+}
+
+test "a huge --per-patch thins nothing" with scenarios {
+  with_tool(() => {
+    expect run_command("{oslo} --stars stars --per-patch 92337203685477580 --out o").stdout
+      == "Plotted 2 stars and 0 figures. Left out: 1 never rising, 0 thinned.\n"
   })
 }
 

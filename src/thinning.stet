@@ -5,6 +5,9 @@ import ./sky { Magnitude }
 // A square of the printed disc.
 pub data Patch { column: Int, row: Int }
 
+// How many stars a patch holds.
+pub type Limit = Int where it >= 1, "has to be at least 1"
+
 // All that thinning knows of a star. `star` is its index in the sky's list.
 pub data Candidate { star: Int, patch: Patch, magnitude: Magnitude, is_in_figure: Bool }
 
@@ -12,7 +15,7 @@ pub data Thinned { kept: List<Candidate>, removed: List<Candidate> }
 
 // Keeps each patch's `limit` brightest stars, and all the stars of figures. Of two that are equally
 // bright, the earlier one wins. Both lists come out brightest first.
-pub fn thin(candidates: [Candidate], limit: Size) -> Thinned {
+pub fn thin(candidates: [Candidate], limit: Limit) -> Thinned {
   // Each star ends up in just one of the lists.
   claim is_permutation(result.kept + result.removed, candidates)
 

@@ -1,5 +1,5 @@
 // Thins stars given as (column, magnitude, is_in_figure), and returns the indexes of those kept.
-fn survivors(stars: [(Int, Magnitude, Bool)], limit: Size) -> List<Int> {
+fn survivors(stars: [(Int, Magnitude, Bool)], limit: Limit) -> List<Int> {
   var candidates = List<Candidate>()
   for star, (column, magnitude, is_in_figure) in stars {
     candidates.push(Candidate { star, patch: Patch { column, row: 0 }, magnitude, is_in_figure })
