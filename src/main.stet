@@ -1,4 +1,4 @@
-// star-wheel --latitude DEG --longitude DEG --zone ZONE --stars FILE --out DIR
+// star-wheel --latitude DEG --longitude DEG --zone ZONE (--stars FILE | --invent SEED) --out DIR
 //
 // Writes the two discs of a rotating star chart, as DIR/stars.svg and DIR/cover.svg.
 
@@ -10,6 +10,7 @@ import ./clocks
 import ./cover { Town }
 import ./dials
 import ./figure_list
+import ./invented
 import ./projection { Projection }
 import ./sky { Sky }
 import ./star_disc
@@ -22,9 +23,10 @@ data Options {
   longitude: dials.Longitude,     // degrees east, negative for west
   zone: Text,                     // a time zone, such as Europe/Oslo or +5:30
   town: Text = "Star Wheel",      // the name on the cover
-  stars: cli.File,                // a CSV star list, with the columns name, ra, dec and mag
+  stars: cli.File?,               // a CSV star list, with the columns name, ra, dec and mag
   figures: cli.File?,             // constellations, in lines such as "Lyra: Vega, Sheliak, Sulafat"
-  per_patch: thinning.Limit = 4,  // how many stars an 8 mm square holds before it's thinned
+  invent: Int?,                   // make up a sky from this number, in place of --stars
+  per_patch: thinning.Limit = 6,  // how many stars an 8 mm square holds before it's thinned
   out: cli.File,                  // the folder for stars.svg and cover.svg
 }
 
@@ -33,6 +35,7 @@ Options is cli.Cli {
   longitude as "--longitude DEG",
   zone as "--zone ZONE",
   town as "--town NAME",
+  invent as "--invent SEED",
   out as "--out DIR"
 }
 
@@ -54,7 +57,7 @@ fn main() -> u8 {
 fn run(options: Options) {
   town = find_town(options)
   view = Projection { latitude: town.latitude }
-  plotted = chart.plot(read_sky(options.stars, options.figures), view, options.per_patch)
+  plotted = chart.plot(find_sky(options), view, options.per_patch)
   save_discs(options.out.path(), star_disc.svg(plotted, view), cover.svg(town)) catch e {
     fail Failure.not_saved("the discs weren't saved: {e}")
   }
@@ -78,6 +81,15 @@ fn find_town(options: Options) -> Town {
     latitude: options.latitude,
     longitude: options.longitude,
     clocks: settings,
+  }
+}
+
+fn find_sky(options: Options) -> Sky {
+  match (options.stars, options.figures, options.invent) {
+    (some(file), _, none) => read_sky(file, options.figures)
+    (none, none, some(seed)) => invented.invent(seed)
+    (none, some(_), _) => fail Failure.bad_option("--figures needs --stars")
+    else => fail Failure.bad_option("give either --stars or --invent")
   }
 }
 

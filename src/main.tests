@@ -66,6 +66,18 @@ test "an option that's out of range is refused" with scenarios {
   })
 }
 
+test "the sky comes from a list or a seed, and not both" with scenarios {
+  with_tool(() => {
+    expect run_command("{oslo} --invent 7 --out o").exit_code == 0
+    expect saved("o/stars.svg").contains("<title>The ")
+    expect run_command("{oslo} --out o") == refusal(2, "give either --stars or --invent")
+    expect run_command("{oslo} --invent 7 --stars stars --out o")
+      == refusal(2, "give either --stars or --invent")
+    expect run_command("{oslo} --invent 7 --figures figures --out o")
+      == refusal(2, "--figures needs --stars")
+  })
+}
+
 test "a huge --per-patch thins nothing" with scenarios {
   with_tool(() => {
     expect run_command("{oslo} --stars stars --per-patch 92337203685477580 --out o").stdout
