@@ -11,6 +11,11 @@ const patch_size = 8.0
 
 pub data Dot { name: Text, point: Point, magnitude: Magnitude }
 
+// Each magnitude takes a quarter off a dot's width, within what prints well.
+pub fn Dot.radius(self) -> F64 {
+  (1.1 * (0.75).pow(F64(@magnitude) / 1000.0)).clamp(0.14, 1.8)
+}
+
 // What can be seen of a figure: its stars that rise, and the curves that join them.
 pub data Drawing { name: Text, stars: List<Point>, curves: List<List<Point>> }
 
@@ -46,12 +51,9 @@ pub fn plot(heavens: Sky, view: Projection, per_patch: thinning.Limit) -> Chart 
   }
 }
 
-// The pole is in the middle of a patch, so that it isn't shared among four.
 fn patch_of(point: Point) -> Patch {
-  Patch {
-    column: (point.x / patch_size).round().to_int() else panic("a star is on the disc"),
-    row: (point.y / patch_size).round().to_int() else panic("a star is on the disc"),
-  }
+  (column, row) = point.square(patch_size)
+  Patch { column, row }
 }
 
 // Returns none if no star of the figure rises.

@@ -54,7 +54,8 @@ fn add_figures(edit heavens: Sky, edit rng: Rng) {
   }
 }
 
-// Returns the places of one figure's stars.
+// Returns the places of one figure's stars. Seven stars' gaps can't cover the circle, so there's
+// always room for the eighth.
 fn scatter(center: Position, edit rng: Rng) -> List<Position> {
   count = rng.between(4, 8)
   var members = List<Position>()

@@ -11,6 +11,14 @@ pub fn Point.radius(self) -> F64 { @distance_to(center) }
 // Returns the degrees clockwise from straight down to this point, as SVG's rotate counts them.
 pub fn Point.turn(self) -> F64 { (-@x).atan2(@y).to_degrees() }
 
+// Returns the column and row of the square that holds this point, in a grid whose squares have this
+// size. The center is in the middle of a square, so that the pole's stars aren't shared among four.
+pub fn Point.square(self, size: F64) -> (Int, Int) {
+  column = (@x / size).round().to_int() else panic("the point is on the paper")
+  row = (@y / size).round().to_int() else panic("the point is on the paper")
+  (column, row)
+}
+
 // Steps of this length make a curve look smooth in print.
 pub const longest_step = 1.0
 

@@ -4,9 +4,9 @@ import markup
 import ./calendar { Day, Month }
 import ./chart { Chart }
 import ./dials { degrees_per_day }
+import ./labels { Label }
 import ./projection { Projection, sky_radius }
 import ./sheet { cover_radius, cream, gold, navy, number, star_disc_radius }
-import ./sky { Magnitude }
 
 // From the inside out, the rim has the days' divisions, their numbers and the months.
 const division_end = cover_radius + 2.6
@@ -21,6 +21,7 @@ pub fn svg(plotted: Chart, view: Projection) -> Text {
     grid(view),
     figures(plotted.drawings),
     stars(plotted.dots),
+    names(labels.place(plotted)),
     divisions(days, view),
     months(days, view),
     sheet.cut("edge", sheet.circle(star_disc_radius)),
@@ -30,11 +31,6 @@ pub fn svg(plotted: Chart, view: Projection) -> Text {
     "Print both sheets at the same scale, and glue them to cardboard.",
     "Cut along the red line, and pierce the center.",
   ])
-}
-
-// Each magnitude takes a quarter off a dot's width, within what prints well.
-pub fn dot_radius(magnitude: Magnitude) -> F64 {
-  (1.1 * (0.75).pow(F64(magnitude) / 1000.0)).clamp(0.14, 1.8)
 }
 
 // Declination every 30 degrees, and right ascension every 2 hours.
@@ -65,12 +61,31 @@ fn figures(drawings: [chart.Drawing]) -> Html {
 fn stars(dots: [chart.Dot]) -> Html {
   var circles = List<Html>()
   for dot in dots {
-    (x, y, r) = (number(dot.point.x), number(dot.point.y), number(dot_radius(dot.magnitude)))
+    (x, y, r) = (number(dot.point.x), number(dot.point.y), number(dot.radius()))
     title: Html = if dot.name.is_empty() { "" } else { "<title>{dot.name}</title>" }
     circles.push("<circle cx='{x}' cy='{y}' r='{r}'>{title}</circle>\n")
   }
 
   "<g id='stars' fill='white'>\n{circles}</g>\n"
+}
+
+fn names(placed: [Label]) -> Html {
+  var of_figures = List<Html>(), of_stars = List<Html>()
+  for label in placed {
+    text = sheet.ring_text(label.point, label.kind.size, label.words)
+    match label.kind {
+      :figure => of_figures.push(text)
+      :star => of_stars.push(text)
+    }
+  }
+
+  """
+    <g id='figure-names' fill='{gold}' font-style='italic'>
+    {of_figures}</g>
+    <g id='star-names' fill='#d5e2f7'>
+    {of_stars}</g>
+
+    """
 }
 
 // Each day is a cell. Every fifth is colored and numbered.
@@ -106,20 +121,20 @@ fn divisions(days: [Day], view: Projection) -> Html {
 }
 
 fn months(days: [Day], view: Projection) -> Html {
-  var borders = List<Text>(), names = List<Html>()
+  var borders = List<Text>(), titles = List<Html>()
   for index, day in days {
     if day.number != 1 { continue }
     start = dials.date_angle(index) + degrees_per_day / 2.0
     borders.push(sheet.spoke(view, start, cover_radius - 1.0, division_end))
     borders.push(sheet.spoke(view, start, month_start, star_disc_radius))
-    names.push(month_name(day.month, start, view))
+    titles.push(month_name(day.month, start, view))
   }
 
   lines = "{sheet.circle(month_start)} {borders.join(" ")}"
   """
     <path d='{lines}' fill='none' stroke='{navy}' stroke-width='0.4'/>
     <g id='months' fill='{navy}' letter-spacing='0.4'>
-    {names}</g>
+    {titles}</g>
 
     """
 }

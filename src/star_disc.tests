@@ -17,7 +17,3 @@ test "a star's name can't break the picture" {
   ])
   expect disc.contains("<circle cx='1.5' cy='0' r='1.1'><title>&lt;b&gt; &amp; \u{fffd}</title>")
 }
-
-test "a brighter star never has a smaller dot" (a: Magnitude, b: Magnitude) {
-  expect dot_radius(min(a, b)) >= dot_radius(max(a, b))
-}

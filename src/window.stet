@@ -4,7 +4,7 @@
 import ./plane { Point }
 import ./projection { Projection }
 
-const hub_radius = 3.2
+pub const hub_radius = 3.2
 const bridge_width = 3.0
 
 // Returns one closed line to cut along.

@@ -1,0 +1,37 @@
+fn dot(name: Str, x: F64, y: F64, magnitude: Magnitude = 1000) -> Dot {
+  Dot { name, point: Point { x, y }, magnitude }
+}
+
+fn labels_for(dots: List<Dot>, drawings: List<Drawing> = []) -> List<Label> {
+  place(Chart { dots, drawings, never_rise: 0, thinned: 0 })
+}
+
+test "figures and bright stars are named, near where they are" {
+  lyra = Drawing { name: "Lyra", stars: [Point { x: 0.0, y: 30.0 }], curves: [] }
+  labels =
+    labels_for([dot("Vega", 0.0, 30.0), dot("", 20.0, 0.0), dot("Dim", 40.0, 0.0, 2001)], [lyra])
+  expect labels.map(label => label.words) == ["Lyra", "Vega"]
+  expect labels.all(label => label.point.distance_to(lyra.stars[0]) < 6.0)
+}
+
+test "a name moves aside for a star, and for the edge" {
+  expect labels_for([dot("Vega", 0.0, 30.0)])[0].point.y > 30.0
+  expect labels_for([dot("Vega", 0.0, 30.0), dot("", 0.0, 32.5, 3000)])[0].point.y < 30.0
+  expect labels_for([dot("Vega", 0.0, 69.0)])[0].point.y < 69.0
+}
+
+test "a name that's wider than the sky is left off" {
+  expect labels_for([dot("x".repeat(100_000), 0.0, 30.0)]) == []
+}
+
+type Offset = Int where -8 <= it <= 8
+
+test "in a crowd, no name lies on another" (offsets: [(Offset, Offset); 12]) {
+  labels = labels_for(offsets.map(((x, y)) => dot("Arcturus", F64(x), 50.0 + F64(y))))
+  for at, label in labels {
+    for other in labels[..at] {
+      (across, down) = (label.point.x - other.point.x, label.point.radius() - other.point.radius())
+      expect across.abs() > 7.0 or down.abs() > 1.5
+    }
+  }
+}
