@@ -9,7 +9,7 @@ const figure_names: List<Text> = """
   Beekeeper Owl Key Salmon Spindle Hare Bridge Wren Kettle Piper Badger Oar Thistle Hound Ladder
   Whale Acorn Juggler Swift Candle Newt Sickle Raven Compass Fiddle Lynx Well Snail Shepherd
   """.words()
-  .map(word => "The {word}")
+  .map(word => "{word}")
 
 const name_starts: List<Text> =
   "Al Be Cor Dra El Fen Gal Is Ka Lu Mir Nor Or Sa Tal Ve Ys Zan".words().map(word => "{word}")

@@ -120,5 +120,6 @@ fn save_discs(folder: Path, stars: Str, cover_disc: Str) {
 fn summary(plotted: Chart) -> Text {
   stars = plotted.dots.size.with_noun("star", "stars")
   figures = plotted.drawings.size.with_noun("figure", "figures")
-  "Plotted {stars} and {figures}. Left out: {plotted.never_rise} never rising, {plotted.thinned} thinned."
+  (never_rise, thinned) = (plotted.never_rise.with_commas(), plotted.thinned.with_commas())
+  "Plotted {stars} and {figures}. Left out: {never_rise} never rising, {thinned} thinned."
 }

@@ -69,7 +69,7 @@ test "an option that's out of range is refused" with scenarios {
 test "the sky comes from a list or a seed, and not both" with scenarios {
   with_tool(() => {
     expect run_command("{oslo} --invent 7 --out o").exit_code == 0
-    expect saved("o/stars.svg").contains("<title>The ")
+    expect saved("o/stars.svg").contains("<title>Heron<")
     expect run_command("{oslo} --out o") == refusal(2, "give either --stars or --invent")
     expect run_command("{oslo} --invent 7 --stars stars --out o")
       == refusal(2, "give either --stars or --invent")
