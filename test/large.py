@@ -1,0 +1,53 @@
+#!/usr/bin/env python3
+"""Thins a catalog of 300,000 stars, and checks from the saved disc which of them stayed."""
+import os
+import random
+import subprocess
+import time
+import xml.etree.ElementTree as xml
+from collections import defaultdict
+from math import asin, degrees
+
+random.seed(2)
+magnitudes = [round(random.uniform(0, 12), 2) for _ in range(300_000)]
+with open("stars.csv", "w") as file:
+    file.write("name,ra,dec,mag\n")
+    for n, magnitude in enumerate(magnitudes):
+        declination = degrees(asin(random.uniform(-1, 1)))
+        file.write(f"{n},{random.uniform(0, 24):.6f},{declination:.5f},{magnitude}\n")
+
+figure_stars = set(range(1000))
+with open("figures.txt", "w") as file:
+    file.writelines(f"Figure {n // 10}: {n}, {n + 1}\n" for n in range(0, 1000, 2))
+
+
+def plot(per_patch):
+    """Returns the position of each star on the disc."""
+    start = time.monotonic()
+    subprocess.run([os.environ["PROGRAM"], "--latitude", "35", "--longitude", "0", "--zone", "UTC",
+                    "--stars", "stars.csv", "--figures", "figures.txt", "--per-patch",
+                    str(per_patch), "--out", "wheel"], check=True)
+    print(f"--per-patch {per_patch} took {time.monotonic() - start:.1f} s")
+    dots = xml.parse("wheel/stars.svg").find(".//*[@id='stars']")
+    return {int(dot[0].text): (float(dot.get("cx")), float(dot.get("cy"))) for dot in dots}
+
+
+everything, thinned = plot(len(magnitudes)), plot(6)
+
+# The file rounds positions, so it can't say which patch holds a star that's on a border.
+patches, unsure = defaultdict(list), set()
+for n, (x, y) in everything.items():
+    possible = {(round((x + dx) / 8), round((y + dy) / 8))
+                for dx in (-0.0006, 0.0006) for dy in (-0.0006, 0.0006)}
+    if len(possible) == 1:
+        patches[possible.pop()].append(n)
+    elif n in thinned:
+        unsure |= possible
+
+assert len(patches) > 200 and len(unsure) < 10
+for patch, stars in patches.items():
+    brightest = set(sorted(stars, key=lambda n: (magnitudes[n], n))[:6])
+    if patch not in unsure:
+        assert thinned.keys() & stars == brightest | figure_stars.intersection(stars), patch
+
+assert thinned.keys() & figure_stars == everything.keys() & figure_stars
