@@ -18,3 +18,20 @@
 5. A star that never rises here isn't on my chart, and any other is, unless it was thinned.
 6. My two discs have the same center and scale.
 7. A mistake in my star list is reported with its line, and never plotted or skipped.
+
+## Other rules
+- The wheel has no 29 February. Use the line between 28 February and 1 March.
+- Coordinates are plotted as given, and the horizon is flat, with no precession or refraction.
+- A star that only touches the horizon counts as never rising.
+- Magnitudes are compared to a thousandth. Of equally bright stars, the earlier in the list stays.
+- A figure's stars count toward a patch's number if they're among its brightest.
+- A figure's line to a star that never rises is drawn as far as the edge of the sky.
+- Figures, and named stars of magnitude 2 or brighter, are labeled where there's room.
+- Star names in the figures file match whatever their case. If a list has both `ra` and `ra_deg`,
+  `ra` is used. A list with no stars is a mistake.
+- A named zone gives its one or two commonest offsets in the 365 days from the run. The later one is
+  called summer time. An offset has to be a whole quarter hour, from -12 to +14.
+- Clocks more than 3.5 hours from the sun get a warning, since a sign is probably wrong.
+- A wheel for the equator is drawn around the north pole.
+- Toward the poles, the cover leaves off the lines of its legend that the window has no room for.
+- A run replaces the discs in its folder. If saving fails, the folder may be left with no cover.
