@@ -30,7 +30,7 @@ pub fn svg(town: Town) -> Text {
   ]
 
   sheet.svg("Cover for {location(town)}", disc, [
-    "Cut along the red lines, leaving the bridge to the center, and pin this on top of the star disc.",
+    "Cut along the red lines, leaving the bridge to the center, and pin this on the star disc.",
     "Turn it until the hour meets the evening's date. Hold the direction you face at the bottom.",
     clock_note(town.clocks),
   ])

@@ -60,7 +60,8 @@ pub fn circle(radius: F64) -> Text {
 // Returns text whose middle is at the point, turned clockwise by `turn` degrees.
 pub fn text_at(point: Point, size: F64, words: Str, turn: F64 = 0.0) -> Html {
   transform = "translate({number(point.x)} {number(point.y)}) rotate({number(turn)})"
-  "<text transform='{transform}' y='{number(size * 0.33)}' font-size='{number(size)}'>{words}</text>\n"
+  baseline = number(size * 0.33)
+  "<text transform='{transform}' y='{baseline}' font-size='{number(size)}'>{words}</text>\n"
 }
 
 // Returns text that's upright when its part of the wheel is at the bottom.
