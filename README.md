@@ -44,11 +44,12 @@ if the discs couldn't be saved.
 Proved:
 - The rim's list of days has exactly 365, in calendar order, with the right number in each month.
   Drawing them as equal cells is only tested.
-- Thinning never removes a star that's marked as a figure's. Within a patch, it never keeps a
-  fainter star and removes a brighter one, unless the fainter is a figure's. A star goes only if the
-  patch keeps its full number of stars that are at least as bright, and no patch keeps more than
-  that number besides figures' stars. Each star is either kept or removed, once. Marking the
-  figures' stars, finding each star's patch and drawing the result are only tested.
+- A star that never rises isn't plotted. Any other is plotted once, with its own name, place and
+  brightness, or is counted as thinned. A figure's star is always plotted if it rises.
+- Within a patch, thinning never keeps a fainter star and removes a brighter one, unless the fainter
+  is a figure's. A star goes only if the patch keeps its full number of stars that are at least as
+  bright, and no patch keeps more than that number besides figures' stars. Finding each star's patch
+  and drawing the result are only tested.
 
 Only tested:
 - Lining up a date and an hour turns the sky to within a degree (4 minutes) of the textbook formula,

@@ -9,7 +9,8 @@ import ./thinning { Candidate, Patch }
 // The side of a patch, in millimeters.
 const patch_size = 8.0
 
-pub data Dot { name: Text, point: Point, magnitude: Magnitude }
+// `star` is its index in the sky's list.
+pub data Dot { star: Int, name: Text, point: Point, magnitude: Magnitude }
 
 // Each magnitude takes a quarter off a dot's width, within what prints well.
 pub fn Dot.radius(self) -> F64 {
@@ -26,10 +27,89 @@ pub data Chart {
   thinned: Int,
 }
 
+spec fn is_in_figure(index: Int, figures: [sky.Figure]) -> Bool {
+  any figure in figures {
+    any stroke in figure.strokes { stroke.has(index) }
+  }
+}
+
+spec fn is_plotted(index: Int, dots: [Dot]) -> Bool {
+  any dot in dots { dot.star == index }
+}
+
 pub fn plot(heavens: Sky, view: Projection, per_patch: thinning.Limit) -> Chart {
-  figure_stars = Set.of(heavens.figures.flat_map(figure => figure.strokes.join([])))
+  // Each dot is a star that rises, with that star's name, place and brightness.
+  claim every dot in result.dots {
+    heavens.stars.get(dot.star) is some(star)
+      and view.rises(star.position)
+      and dot.name == star.name
+      and dot.magnitude == star.magnitude
+      and identical(dot.point, view.place(star.position))
+  }
+
+  // No star is plotted twice, and each of the others is counted for the right reason.
+  claim result.dots.all_distinct(dot => dot.star)
+  claim result.never_rise == heavens.stars.count(star => not view.rises(star.position))
+  claim result.dots.size + result.thinned == heavens.stars.count(star => view.rises(star.position))
+
+  // A figure's star is plotted if it ever rises.
+  claim every index, star in heavens.stars {
+    if is_in_figure(index, heavens.figures) and view.rises(star.position) {
+      is_plotted(index, result.dots)
+    }
+  }
+
+  candidates = find_candidates(heavens, view)
+  thinned = thinning.thin(candidates, per_patch)
+  proof permutation_distinct(thinned.kept + thinned.removed, candidates, each_one => each_one.star)
+  proof permutation_has_same_items(thinned.kept + thinned.removed, candidates)
+  prove thinned.kept.all_distinct(kept => kept.star)
+  prove every candidate in candidates {
+    thinned.kept.has(candidate) or thinned.removed.has(candidate)
+  }
+
+  Chart {
+    dots: thinned.kept.map(kept => {
+      star = heavens.stars[kept.star]
+      Dot {
+        star: kept.star,
+        name: star.name,
+        point: view.place(star.position),
+        magnitude: star.magnitude,
+      }
+    }),
+    drawings: heavens.figures.filter_map(figure => draw(figure, heavens.stars, view)),
+    never_rise: heavens.stars.size - candidates.size,
+    thinned: thinned.removed.size,
+  }
+}
+
+spec fn describes(candidate: Candidate, heavens: Sky, view: Projection) -> Bool {
+  heavens.stars.get(candidate.star) is some(star)
+    and view.rises(star.position)
+    and candidate.patch == patch_of(view.place(star.position))
+    and candidate.magnitude == star.magnitude
+    and candidate.is_in_figure == is_in_figure(candidate.star, heavens.figures)
+}
+
+// Returns the stars that rise, in the list's order.
+fn find_candidates(heavens: Sky, view: Projection) -> List<Candidate> {
+  claim result.size == heavens.stars.count(star => view.rises(star.position))
+  claim result.all_distinct(candidate => candidate.star)
+  claim every candidate in result { describes(candidate, heavens, view) }
+  claim every index, star in heavens.stars {
+    if view.rises(star.position) {
+      any candidate in result { candidate.star == index }
+    }
+  }
+
+  figure_stars = stars_of(heavens.figures)
   var candidates = List<Candidate>()
   for index, star in heavens.stars {
+    invariant every candidate in candidates { describes(candidate, heavens, view) }
+    invariant every candidate in candidates { candidate.star < index }
+    invariant candidates.all_distinct(candidate => candidate.star)
+
     if not view.rises(star.position) { continue }
     candidates.push(Candidate {
       star: index,
@@ -39,16 +119,28 @@ pub fn plot(heavens: Sky, view: Projection, per_patch: thinning.Limit) -> Chart 
     })
   }
 
-  thinned = thinning.thin(candidates, per_patch)
-  Chart {
-    dots: thinned.kept.map(kept => {
-      star = heavens.stars[kept.star]
-      Dot { name: star.name, point: view.place(star.position), magnitude: star.magnitude }
-    }),
-    drawings: heavens.figures.filter_map(figure => draw(figure, heavens.stars, view)),
-    never_rise: heavens.stars.size - candidates.size,
-    thinned: thinned.removed.size,
+  candidates
+}
+
+fn stars_of(figures: [sky.Figure]) -> Set<Int> {
+  claim every index: Int { result.has(index) == is_in_figure(index, figures) }
+
+  var stars = Set<Int>()
+  for at, figure in figures {
+    invariant every index: Int { stars.has(index) == is_in_figure(index, figures[..at]) }
+
+    for done, stroke in figure.strokes {
+      invariant every index: Int {
+        stars.has(index)
+          == (is_in_figure(index, figures[..at])
+            or any earlier in figure.strokes[..done] { earlier.has(index) })
+      }
+
+      stars.extend(stroke)
+    }
   }
+
+  stars
 }
 
 fn patch_of(point: Point) -> Patch {

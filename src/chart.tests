@@ -81,6 +81,6 @@ test "every figure star that rises is plotted, and no star that doesn't rise" (
 }
 
 test "a brighter star never has a smaller dot" (a: Magnitude, b: Magnitude) {
-  brighter = Dot { name: "", point: plane.center, magnitude: min(a, b) }
+  brighter = Dot { star: 0, name: "", point: plane.center, magnitude: min(a, b) }
   expect brighter.radius() >= Dot { ..brighter, magnitude: max(a, b) }.radius()
 }

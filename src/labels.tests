@@ -1,5 +1,5 @@
 fn dot(name: Str, x: F64, y: F64, magnitude: Magnitude = 1000) -> Dot {
-  Dot { name, point: Point { x, y }, magnitude }
+  Dot { star: 0, name, point: Point { x, y }, magnitude }
 }
 
 fn labels_for(dots: List<Dot>, drawings: List<Drawing> = []) -> List<Label> {

@@ -13,7 +13,7 @@ test "the rim has a cell for each day" {
 
 test "a star's name can't break the picture" {
   disc = disc_with([
-    chart.Dot { name: "<b> & \u{1}", point: Point { x: 1.5, y: -0.0001 }, magnitude: 0 },
+    chart.Dot { star: 0, name: "<b> & \u{1}", point: Point { x: 1.5, y: -0.0001 }, magnitude: 0 },
   ])
   expect disc.contains("<circle cx='1.5' cy='0' r='1.1'><title>&lt;b&gt; &amp; \u{fffd}</title>")
 }
