@@ -48,8 +48,8 @@ Proved:
   brightness, or is counted as thinned. A figure's star is always plotted if it rises.
 - Within a patch, thinning never keeps a fainter star and removes a brighter one, unless the fainter
   is a figure's. A star goes only if the patch keeps its full number of stars that are at least as
-  bright, and no patch keeps more than that number besides figures' stars. Finding each star's patch
-  and drawing the result are only tested.
+  bright, and no patch keeps more than that number besides figures' stars. Drawing the result is
+  only tested.
 
 Only tested:
 - Lining up a date and an hour turns the sky to within a degree (4 minutes) of the textbook formula,

@@ -1,5 +1,7 @@
 // Works out what goes on the star disc, and where.
 
+part proofs/chart
+
 import ./plane { Point }
 import ./projection { Projection, sky_radius }
 import ./sky { Magnitude, Position, Sky }
@@ -37,6 +39,31 @@ spec fn is_plotted(index: Int, dots: [Dot]) -> Bool {
   any dot in dots { dot.star == index }
 }
 
+// A patch is an 8 mm square, and the pole is in the middle of one. Every point of the paper has a
+// column and a row, so the zeros only stand in for points that are never plotted.
+spec fn square_of(point: Point) -> Patch {
+  Patch {
+    column: (point.x / 8.0).round().to_int() else 0,
+    row: (point.y / 8.0).round().to_int() else 0,
+  }
+}
+
+// The star's patch is full of stars that are at least as bright, and any fainter one is a figure's.
+spec fn was_crowded_out(
+  star: sky.Star,
+  patch: Patch,
+  dots: [Dot],
+  heavens: Sky,
+  limit: Int,
+) -> Bool {
+  dots.count(dot => square_of(dot.point) == patch and dot.magnitude <= star.magnitude) >= limit
+    and every dot in dots {
+      if square_of(dot.point) == patch and dot.magnitude > star.magnitude {
+        is_in_figure(dot.star, heavens.figures)
+      }
+    }
+}
+
 pub fn plot(heavens: Sky, view: Projection, per_patch: thinning.Limit) -> Chart {
   // Each dot is a star that rises, with that star's name, place and brightness.
   claim every dot in result.dots {
@@ -59,6 +86,20 @@ pub fn plot(heavens: Sky, view: Projection, per_patch: thinning.Limit) -> Chart 
     }
   }
 
+  // Any other star that rises is plotted too, unless it was crowded out.
+  claim every index, star in heavens.stars {
+    if view.rises(star.position) and not is_plotted(index, result.dots) {
+      was_crowded_out(star, square_of(view.place(star.position)), result.dots, heavens, per_patch)
+    }
+  }
+
+  // No patch is left crowded, except by the stars of figures.
+  claim every patch: Patch {
+    result.dots.count(
+      dot => square_of(dot.point) == patch and not is_in_figure(dot.star, heavens.figures)
+    ) <= per_patch
+  }
+
   candidates = find_candidates(heavens, view)
   thinned = thinning.thin(candidates, per_patch)
   proof permutation_distinct(thinned.kept + thinned.removed, candidates, each_one => each_one.star)
@@ -68,16 +109,21 @@ pub fn plot(heavens: Sky, view: Projection, per_patch: thinning.Limit) -> Chart 
     thinned.kept.has(candidate) or thinned.removed.has(candidate)
   }
 
+  dots = thinned.kept.map(kept => {
+    star = heavens.stars[kept.star]
+    Dot {
+      star: kept.star,
+      name: star.name,
+      point: view.place(star.position),
+      magnitude: star.magnitude,
+    }
+  })
+
+  prove every at, kept in thinned.kept { stands_for(dots[at], kept, heavens.figures) }
+  proof counts_carry_over(dots, thinned.kept, heavens.figures)
+
   Chart {
-    dots: thinned.kept.map(kept => {
-      star = heavens.stars[kept.star]
-      Dot {
-        star: kept.star,
-        name: star.name,
-        point: view.place(star.position),
-        magnitude: star.magnitude,
-      }
-    }),
+    dots,
     drawings: heavens.figures.filter_map(figure => draw(figure, heavens.stars, view)),
     never_rise: heavens.stars.size - candidates.size,
     thinned: thinned.removed.size,
@@ -87,7 +133,7 @@ pub fn plot(heavens: Sky, view: Projection, per_patch: thinning.Limit) -> Chart 
 spec fn describes(candidate: Candidate, heavens: Sky, view: Projection) -> Bool {
   heavens.stars.get(candidate.star) is some(star)
     and view.rises(star.position)
-    and candidate.patch == patch_of(view.place(star.position))
+    and candidate.patch == square_of(view.place(star.position))
     and candidate.magnitude == star.magnitude
     and candidate.is_in_figure == is_in_figure(candidate.star, heavens.figures)
 }
@@ -144,6 +190,8 @@ fn stars_of(figures: [sky.Figure]) -> Set<Int> {
 }
 
 fn patch_of(point: Point) -> Patch {
+  claim result == square_of(point)
+
   (column, row) = point.square(patch_size)
   Patch { column, row }
 }
