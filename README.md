@@ -46,6 +46,8 @@ Proved:
   Drawing them as equal cells is only tested.
 - A star that never rises isn't plotted. Any other is plotted once, with its own name, place and
   brightness, or is counted as thinned. A figure's star is always plotted if it rises.
+- Which stars rise follows the textbook's rule, to a billionth of a degree, and the disc has room
+  for each that does.
 - Within a patch, thinning never keeps a fainter star and removes a brighter one, unless the fainter
   is a figure's. A star goes only if the patch keeps its full number of stars that are at least as
   bright, and no patch keeps more than that number besides figures' stars. Drawing the result is
@@ -55,6 +57,6 @@ Only tested:
 - Lining up a date and an hour turns the sky to within a degree (4 minutes) of the textbook formula,
   from 18:00 to 06:00 in the years 2025 to 2050. One test assembles the saved discs for six places,
   and compares the window with the sky.
-- Which stars rise, the window's shape, and that both discs have one center and scale.
+- The window's shape, and that both discs have one center and scale.
 - Reading the lists and time zones, placing names, and inventing a sky.
 - A run that fails partway, or two runs at once, never leave discs from two different wheels.

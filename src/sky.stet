@@ -3,6 +3,10 @@
 // A point of the sky. Both angles are in degrees.
 pub data Position { right_ascension: F64, declination: F64 }
 
+pub spec fn Position.is_on_sky(self) -> Bool {
+  0.0 <= @right_ascension <= 360.0 and -90.0 <= @declination <= 90.0
+}
+
 // A magnitude in thousandths. A larger one is fainter.
 pub type Magnitude = Int where -30_000 <= it <= 30_000
 
