@@ -42,6 +42,8 @@ if the discs couldn't be saved.
 
 ## What's proved, and what's tested
 Proved:
+- A star list that's accepted gives one star for each row after the header, with its coordinates in
+  range. Reading the right numbers from a row, and reporting a mistake's line, are only tested.
 - The rim's list of days has exactly 365, in calendar order, with the right number in each month.
   Drawing them as equal cells is only tested.
 - A star that never rises isn't plotted. Any other is plotted once, with its own name, place and

@@ -23,16 +23,34 @@ data Columns {
   magnitude: Int,
 }
 
+// Each row after the header has become a star, and each star is on the sky.
+spec fn is_read_in_full(text: [u8], stars: [Star]) -> Bool {
+  stars.size == csv.table_of(csv.without_bom(text, true), ',').size - 1
+    and every star in stars { star.position.is_on_sky() }
+}
+
 pub fn parse(text: Str) -> List<Star> {
+  claim if succeeds { is_read_in_full(text, result) }
+
   read_rows(text) catch csv.ParseError(e) {
     fail Mistake { line: e.line, message: "{e.kind.message()}" }
   }
 }
 
 fn read_rows(text: Str) -> List<Star> {
+  claim if succeeds { is_read_in_full(text, result) }
+
   var reader = csv.named_reader(text, ','), stars = List<Star>()
   columns = find_columns(reader.names, reader.line)
-  while reader.next() { stars.push(parse_star(reader.row, columns, reader.line)) }
+  spec rows = csv.table_of(reader.remaining(), ',').size
+  while reader.next() {
+    invariant stars.size + csv.table_of(reader.remaining(), ',').size == rows
+    invariant reader.separator_byte() == ',' and not reader.is_exact()
+    invariant every star in stars { star.position.is_on_sky() }
+
+    stars.push(parse_star(reader.row, columns, reader.line))
+  }
+
   if stars.is_empty() {
     fail Mistake { line: reader.line, message: "the list has no stars" }
   }
@@ -63,6 +81,8 @@ fn required_column(names: [Text], name: Str, line: Int) -> Int {
 }
 
 fn parse_star(row: [Text], columns: Columns, line: Int) -> Star {
+  claim if succeeds { result.position.is_on_sky() }
+
   unit = columns.unit
   in_units = angles.parse_between(row[columns.right_ascension].trim(), 0.0, unit.full_circle)
     else fail Mistake { line, message: "{unit.column} has to be {unit.expected}" }

@@ -44,3 +44,30 @@ test "a row is read just when each number is in range" (ra: i8, dec: i8, mag: i8
     expect parse(text) fails Mistake { line: 2, .. }
   }
 }
+
+// What can come before a mistake. Not every row is one line.
+table Filler        | text: Str           | lines: Int {
+  plain             | "A,1,2,3\n"         | 1
+  from_windows      | "A,1,2,3\r\n"       | 1
+  blank             | "\n"                | 1
+  name_on_two_lines | "\"A,\nB\",1,2,3\n" | 2
+}
+
+test "the first mistake is reported with its line, whatever is around it" (
+  before: List<Filler>,
+  after: List<Filler>,
+) {
+  mistake = each("B,24.1,2,3", "B,1,-90.1,3", "B,1,2,", "B,1,2", "B,1,2,3,5", ",,,", "B\"B,1,2,3")
+  (start, end) = (before.map(row => row.text).join(""), after.map(row => row.text).join(""))
+  line = 2 + before.sum(row => row.lines)
+  expect mistake_in("name,ra,dec,mag\n{start}{mistake}\n{end}C,99,2,3").starts_with("{line}: ")
+}
+
+test "a list with both columns is read by its hours" {
+  expect parse("ra_deg,ra,dec,mag\n10,2,0,0") == [star("", 30.0, 0.0, 0)]
+}
+
+test "a magnitude is read to the nearest thousandth" {
+  expect parse("ra,dec,mag\n0,0,1.0014\n0,0,1.0016\n0,0,−1.0016").map(read => read.magnitude)
+    == [1001, 1002, -1002]
+}
