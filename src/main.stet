@@ -101,9 +101,18 @@ fn read_sky(star_file: cli.File, figure_file: cli.File?) -> Sky {
 }
 
 fn read_list<T: Owned>(file: cli.File, parse: fn(Str) -> List<T> fails Mistake) -> List<T> {
-  text = io.read_text(file.path()) catch e { fail Failure.bad_option("{file}: {e.reason}") }
-  parse(text) catch e {
+  contents = io.read(file.path()) catch e { fail Failure.bad_option("{file}: {e.reason}") }
+  parse(as_text(contents)) catch e {
     fail Failure.bad_list("{file}: line {e.line}: {system.unquoted_line(e.message)}")
+  }
+}
+
+fn as_text(contents: [u8]) -> Str {
+  if contents.utf8() is some(text) { return text }
+  at = contents.find_invalid_utf8() else panic("it has just been refused")
+  fail Mistake {
+    line: 1 + contents[..at].count(byte => byte == '\n'),
+    message: "it isn't UTF-8 text",
   }
 }
 

@@ -52,6 +52,20 @@ test "a mistake in a list is reported, and nothing is saved" with scenarios {
   })
 }
 
+// A spreadsheet that saves in Windows-1252 writes the ö of Boötes as this one byte.
+test "a name that isn't UTF-8 is reported with its line" with scenarios {
+  with_tool(() => {
+    name = concat(["Bo", [u8(0xf6)], "tes"])
+    scenarios.write_file("old", concat([star_csv, "\n", name, ",14,19,0\nVega,18,38,0\n"]))
+    expect run_command("{oslo} --stars old --out o")
+      == refusal(1, "old: line 5: it isn't UTF-8 text")
+
+    scenarios.write_file("old", concat([name, ": Mizar\n"]))
+    expect run_command("{oslo} --stars stars --figures old --out o")
+      == refusal(1, "old: line 1: it isn't UTF-8 text")
+  })
+}
+
 test "an option that's out of range is refused" with scenarios {
   (name, value) = each(
     ("--latitude", "90.1"),
