@@ -1,19 +1,8 @@
 import ./almanac
+import ./printout { polygon_encloses }
 import ./sky { Position }
 
 const latitudes: [F64] = [-90.0, -33.87, -0.2, 0.0, 1e-12, 1.3, 8.0, 19.4, 51.5, 78.2, 90.0]
-
-// A point is inside if a ray from it crosses the outline an odd number of times.
-fn encloses(polygon: [Point], point: Point) -> Bool {
-  var is_inside = false
-  for at, a in polygon {
-    b = polygon[(at + 1) % polygon.size]
-    if (a.y > point.y) == (b.y > point.y) { continue }
-    if point.x < a.x + (point.y - a.y) / (b.y - a.y) * (b.x - a.x) { is_inside = not is_inside }
-  }
-
-  is_inside
-}
 
 test "the window shows all that's up and nothing else, apart from behind the bridge" {
   latitude = each(latitudes)
@@ -25,8 +14,8 @@ test "the window shows all that's up and nothing else, apart from behind the bri
         view.place(Position { right_ascension: F64(-hour_angle), declination: F64(declination) })
       altitude = almanac.altitude(latitude, F64(declination), F64(hour_angle))
       is_by_bridge = point.radius() < 3.4 or (point.y < 0.0 and point.x.abs() < 1.7)
-      if altitude < -0.1 { expect not encloses(polygon, point) }
-      if altitude > 0.1 and not is_by_bridge { expect encloses(polygon, point) }
+      if altitude < -0.1 { expect not polygon_encloses(polygon, point) }
+      if altitude > 0.1 and not is_by_bridge { expect polygon_encloses(polygon, point) }
     }
   }
 }
@@ -34,7 +23,7 @@ test "the window shows all that's up and nothing else, apart from behind the bri
 test "cardboard runs from the pin to the rest of the cover" {
   polygon = outline(Projection { latitude: each(latitudes) })
   x = each(-1.4, 0.0, 1.4)
-  for y in -75..=2 { expect not encloses(polygon, Point { x, y: F64(y) }) }
+  for y in -75..=2 { expect not polygon_encloses(polygon, Point { x, y: F64(y) }) }
 }
 
 test "a star on the equator rises due east and sets due west" {
@@ -57,6 +46,6 @@ test "a step outward from the horizon leaves the window" {
   for azimuth in 0..360 by 45 {
     (point, step) = (horizon_point(view, F64(azimuth)), outward(view, F64(azimuth)))
     expect step.radius().is_near(1.0, 1e-9)
-    expect not encloses(polygon, Point { x: point.x + step.x, y: point.y + step.y })
+    expect not polygon_encloses(polygon, Point { x: point.x + step.x, y: point.y + step.y })
   }
 }
