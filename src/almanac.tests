@@ -13,8 +13,19 @@ pub fn altitude(latitude: F64, declination: F64, hour_angle: F64) -> F64 {
   sine.clamp(-1.0, 1.0).asin().to_degrees()  // Rounding can leave the sine just past 1.
 }
 
+// Returns the declination and hour angle of what's seen at an altitude, and at an azimuth from
+// north through east.
+pub fn seen_at(latitude: F64, height: F64, azimuth: F64) -> (F64, F64) {
+  (phi, h, a) = (latitude.to_radians(), height.to_radians(), (azimuth - 180.0).to_radians())
+  declination = (phi.sin() * h.sin() - phi.cos() * h.cos() * a.cos()).asin()
+  hour_angle = a.sin().atan2(a.cos() * phi.sin() + h.tan() * phi.cos())
+  (declination.to_degrees(), hour_angle.to_degrees())
+}
+
 // Meeus's example 12.a: 13h 10m 46.4s, on 10 April 1987.
 expect sidereal_time(Moment.from_seconds(545_011_200), 0.0).is_near(197.6932, 0.001)
 
 // His example 13.b: Venus from Washington.
 expect altitude(38.9214, -6.7199, 64.3521).is_near(15.1249, 0.001)
+expect seen_at(38.9214, 15.1249, 248.0337).0.is_near(-6.7199, 0.001)
+expect seen_at(38.9214, 15.1249, 248.0337).1.is_near(64.3521, 0.001)

@@ -122,6 +122,25 @@ pub fn Printout.only(self, id: Str) -> Mark {
   mark
 }
 
+// Returns the points of each of its lines, leaving out any circles.
+pub fn Mark.lines(self) -> List<List<Point>> {
+  @outlines.filter_map(outline => if outline is :line(points) { points } else { none })
+}
+
+// Returns the middle of a dot or of some writing.
+pub fn Mark.middle(self) -> Point {
+  match @outlines {
+    [:circle(center, _)] => center
+    [:writing(middle, _, _)] => middle
+    else => panic("{@layer} has no middle")
+  }
+}
+
+// Returns the degrees between two points as seen from the pin, from 0 to 180.
+pub fn degrees_apart(a: Point, b: Point) -> F64 {
+  (a.x * b.y - a.y * b.x).abs().atan2(a.x * b.x + a.y * b.y).to_degrees()
+}
+
 // Whether the point is inside a shape, filled or not. Without the even-odd rule, this takes every
 // outline to be solid, whichever way round it runs.
 pub fn Mark.encloses(self, spot: Point) -> Bool {

@@ -85,8 +85,11 @@ def check_town(latitude, longitude, zone, rows, stars):
     assert set(dots) == {n for n, star in enumerate(stars) if abs(latitude - star[1]) < 90}
 
     dates, window = read_rim(disc), points(part(cover, "window").get("d"))
+    ticks = points(part(cover, "ticks").get("d"))
     for row, offset in rows.items():
-        hours = dict(labels(cover, row))
+        # A person finds the hour by its label, and then lines up the tick beside it.
+        hours = {hour: min(ticks, key=lambda tick: abs(phase(tick / point)))
+                 for hour, point in labels(cover, row)}
         for day in DAYS[::52]:
             hour = random.randint(18, 30)
             utc = day + timedelta(hours=hour - offset)
