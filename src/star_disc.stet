@@ -132,7 +132,7 @@ fn months(days: [Day], view: Projection) -> Html {
 
   lines = "{sheet.circle(month_start)} {borders.join(" ")}"
   """
-    <path d='{lines}' fill='none' stroke='{navy}' stroke-width='0.4'/>
+    <path id='month-borders' d='{lines}' fill='none' stroke='{navy}' stroke-width='0.4'/>
     <g id='months' fill='{navy}' letter-spacing='0.4'>
     {titles}</g>
 

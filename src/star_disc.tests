@@ -1,4 +1,5 @@
 import ./plane { Point }
+import ./printout { Printout, degrees_apart }
 
 fn disc_with(dots: List<chart.Dot>) -> Text {
   svg(Chart { dots, drawings: [], never_rise: 0, thinned: 0 }, Projection { latitude: -33.87 })
@@ -16,4 +17,46 @@ test "a star's name can't break the picture" {
     chart.Dot { star: 0, name: "<b> & \u{1}", point: Point { x: 1.5, y: -0.0001 }, magnitude: 0 },
   ])
   expect disc.contains("<circle cx='1.5' cy='0' r='1.1'><title>&lt;b&gt; &amp; \u{fffd}</title>")
+}
+
+fn empty_disc(latitude: projection.Latitude) -> Printout {
+  printout.read(
+    svg(Chart { dots: [], drawings: [], never_rise: 0, thinned: 0 }, Projection { latitude })
+  )
+}
+
+const month_lengths = [31, 28, 31, 30, 31, 30, 31, 31, 30, 31, 30, 31]
+
+test "a month's borders run just between its days and the next month's" {
+  printed = empty_disc(each(51.5, -33.87))
+  cells = printed.layer("days").map(cell => cell.lines()[0])
+  borders = printed.only("month-borders").lines()
+  expect (cells.size, borders.size) == (365, 24)
+
+  for month in 0..12 {
+    first = month_lengths[..month].sum()
+    shared_corner = cells[first].first_where(corner => {
+      cells[(first + 364) % 365].any(other => other.distance_to(corner) < 0.002)
+    }) else panic("the cells meet")
+
+    // One line parts the days, and another the names.
+    here = borders.filter(line => line.all(point => degrees_apart(point, shared_corner) < 0.01))
+    for part in [cells[first][0..2], [printed.layer("months")[month].middle()]] {
+      radius = part.map(point => point.radius()).sum() / F64(part.size)
+      expect here.any(line => line[0].radius() < radius - 1.0 and radius + 1.0 < line[1].radius())
+    }
+  }
+}
+
+test "every fifth day of a month is colored and numbered, and no other" {
+  printed = empty_disc(each(51.5, -33.87))
+  numbers = month_lengths.flat_map(length => List.filled_by(length, at => at + 1))
+  for at, cell in printed.layer("days") {
+    corners = cell.lines()[0]
+    beside = printed.layer("day-numbers")
+      .filter(label => corners.all(corner => degrees_apart(corner, label.middle()) < 0.6))
+    is_fifth = numbers[at] % 5 == 0
+    expect beside.map(label => label.words).join(" ") == if is_fifth { "{numbers[at]}" } else { "" }
+    expect (cell.style.fill == gold) == is_fifth
+  }
 }
