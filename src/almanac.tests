@@ -1,5 +1,5 @@
 // Textbook astronomy for other tests to compare with. It calls none of the program's code.
-// The formulas are from Meeus, Astronomical Algorithms, chapters 12 and 13.
+// The formulas are from Meeus, Astronomical Algorithms, chapters 12, 13 and 17.
 
 // Returns the sidereal time at a longitude, in degrees.
 pub fn sidereal_time(moment: Moment, longitude: F64) -> F64 {
@@ -22,6 +22,9 @@ pub fn seen_at(latitude: F64, height: F64, azimuth: F64) -> (F64, F64) {
   (declination.to_degrees(), hour_angle.to_degrees())
 }
 
+// Returns the angle between two stars, each given as its right ascension and declination.
+pub fn separation(a: (F64, F64), b: (F64, F64)) -> F64 { 90.0 - altitude(a.1, b.1, a.0 - b.0) }
+
 // Meeus's example 12.a: 13h 10m 46.4s, on 10 April 1987.
 expect sidereal_time(Moment.from_seconds(545_011_200), 0.0).is_near(197.6932, 0.001)
 
@@ -29,3 +32,6 @@ expect sidereal_time(Moment.from_seconds(545_011_200), 0.0).is_near(197.6932, 0.
 expect altitude(38.9214, -6.7199, 64.3521).is_near(15.1249, 0.001)
 expect seen_at(38.9214, 15.1249, 248.0337).0.is_near(-6.7199, 0.001)
 expect seen_at(38.9214, 15.1249, 248.0337).1.is_near(64.3521, 0.001)
+
+// His example 17.a: Arcturus and Spica.
+expect separation((213.9154, 19.1825), (201.2983, -11.1614)).is_near(32.7930, 0.001)

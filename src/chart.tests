@@ -1,3 +1,4 @@
+import ./almanac
 import ./sky { Figure, Star }
 
 const london = Projection { latitude: 51.5 }
@@ -47,6 +48,42 @@ test "a line through the far pole doesn't cut across the disc" {
     plot(joined([star("a", 0.0, -80.0), star("b", 180.0, -75.0)]), Projection { latitude: 0.0 }, 1)
   for curve in chart.drawings[0].curves {
     for at in 1..curve.size { expect curve[at].distance_to(curve[at - 1]) <= 1.0 }
+  }
+}
+
+// Returns the right ascension and declination of a point of London's disc.
+fn on_londons_sky(point: Point) -> (F64, F64) {
+  ((-point.x).atan2(point.y).to_degrees(), 90.0 - point.radius() / 70.0 * (180.0 - 51.5))
+}
+
+type WholeRightAscension = Int where 0 <= it <= 360
+type NorthernDeclination = Int where 1 <= it <= 90
+type OneOfFour = Int where 0 <= it <= 3
+
+test "each stroke joins its stars in turn by the shortest way, and nothing else is drawn" (
+  places: [(WholeRightAscension, NorthernDeclination); 4],
+  strokes: [[OneOfFour; 3]; 2],
+) {
+  // These are all north of the equator, so that no line between them leaves London's sky.
+  stars = places.map(((ra, dec)) => star("", F64(ra), F64(dec)))
+  figure = Figure { name: "Two", strokes: strokes.map(stroke => stroke.map(index => Int(index))) }
+  curves = plot(Sky { stars, figures: [figure] }, london, 1).drawings[0].curves
+  pairs = strokes.flat_map(stroke => [(stroke[0], stroke[1]), (stroke[1], stroke[2])])
+  expect curves.size == pairs.size
+
+  for at, (from, to) in pairs {
+    start = (F64(places[from].0), F64(places[from].1))
+    end = (F64(places[to].0), F64(places[to].1))
+    along = curves[at].map(point => on_londons_sky(point))
+    expect almanac.separation(along[0], start) < 0.001
+    expect almanac.separation(along[along.size - 1], end) < 0.001
+    for next in 1..along.size {
+      expect curves[at][next].distance_to(curves[at][next - 1]) <= 1.0
+      detour = almanac.separation(start, along[next])
+        + almanac.separation(along[next], end)
+        - almanac.separation(start, end)
+      expect detour < 0.001
+    }
   }
 }
 

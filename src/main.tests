@@ -1,5 +1,6 @@
 // These tests run the real main on a simulated machine.
 import server/scenarios { CommandResult, check_concurrent, read_file, run_command }
+import ./printout
 
 const oslo = "--latitude 59.9 --longitude 10.75 --zone Europe/Oslo"
 const sydney = "--latitude -33.87 --longitude 151.21 --zone +10"
@@ -38,6 +39,31 @@ test "it saves two discs, and says what it left out" with scenarios {
     expect run_command("{oslo} --stars stars --figures figures --per-patch 1 --out o").stdout
       == "Plotted 2 stars and 1 figure. Left out: 1 never rising, 0 thinned.\n"
     expect saved("o/stars.svg").contains("Alcor")
+  })
+}
+
+test "a figure in the file is saved as lines between its stars" with scenarios {
+  with_tool(() => {
+    scenarios.write_file(
+      "summer",
+      "name,ra,dec,mag\nVega,18.6,38.8,0\nAltair,19.8,8.9,1\nDeneb,20.7,45.3,2",
+    )
+    scenarios.write_file("triangle", "Triangle: Deneb, Vega, Altair\nTriangle: Deneb, Altair")
+    expect run_command("{each(oslo, sydney)} --stars summer --figures triangle --out o").exit_code
+      == 0
+
+    printed = printout.read(saved("o/stars.svg"))
+    joined = printed.only("figures").lines().map(line => {
+      [line[0], line[line.size - 1]]
+        .flat_map(end => {
+          printed.layer("stars")
+            .filter(dot => dot.middle().distance_to(end) < 0.002)
+            .map(dot => dot.words)
+        })
+        .join(" to ")
+    })
+
+    expect joined == ["Deneb to Vega", "Vega to Altair", "Deneb to Altair"]
   })
 }
 

@@ -1,3 +1,4 @@
+import ./invented
 import ./plane { Point }
 import ./printout { Printout, degrees_apart }
 
@@ -58,5 +59,39 @@ test "every fifth day of a month is colored and numbered, and no other" {
     is_fifth = numbers[at] % 5 == 0
     expect beside.map(label => label.words).join(" ") == if is_fifth { "{numbers[at]}" } else { "" }
     expect (cell.style.fill == gold) == is_fifth
+  }
+}
+
+// The file has three decimals.
+fn is_at(written: Point, point: Point) -> Bool { written.distance_to(point) < 0.001 }
+
+test "every dot, line and name of the chart is on the disc, in its place" {
+  view = Projection { latitude: each(51.5, 0.0, -33.87) }
+  plotted = chart.plot(invented.invent(7), view, 6)
+  printed = printout.read(svg(plotted, view))
+
+  circles = printed.layer("stars")
+  expect circles.size == plotted.dots.size and circles.size > 500
+  for at, dot in plotted.dots {
+    [:circle(center, radius)] = circles[at].outlines else panic("a star is a circle")
+    expect is_at(center, dot.point)
+      and radius.is_near(dot.radius(), 0.001)
+      and circles[at].words == dot.name
+  }
+
+  paths = printed.layer("figures")
+  expect paths.map(path => path.words) == plotted.drawings.map(drawing => drawing.name)
+    and paths.size > 30
+  for at, drawing in plotted.drawings {
+    expect paths[at].lines().map(line => line.size) == drawing.curves.map(curve => curve.size)
+    points = drawing.curves.join([])
+    for index, written in paths[at].lines().join([]) { expect is_at(written, points[index]) }
+  }
+
+  placed = labels.place(plotted)
+  for (kind, layer) in [(labels.Kind.figure, "figure-names"), (:star, "star-names")] {
+    (texts, expected) = (printed.layer(layer), placed.filter(label => label.kind == kind))
+    expect texts.map(text => text.words) == expected.map(label => label.words) and texts.size > 10
+    for at, label in expected { expect texts[at].middle().distance_to(label.point) < 0.002 }
   }
 }
