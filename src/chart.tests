@@ -35,6 +35,7 @@ test "a figure's line runs from star to star" {
 test "a line to a star that never rises stops at the edge" {
   chart = plot(joined([star("a", 0.0, -20.0), star("b", 0.0, -60.0)]), london, 1)
   expect chart.dots.map(dot => dot.name) == ["a"]
+  expect chart.drawings[0].stars == [chart.dots[0].point]
   [curve] = chart.drawings[0].curves else panic("one line is one curve")
   expect sky_radius - 1.0 < curve[curve.size - 1].radius() <= sky_radius
 }
@@ -59,16 +60,18 @@ fn on_londons_sky(point: Point) -> (F64, F64) {
 type WholeRightAscension = Int where 0 <= it <= 360
 type NorthernDeclination = Int where 1 <= it <= 90
 type OneOfFour = Int where 0 <= it <= 3
+type Stroke = List<OneOfFour> where 1 <= it.size <= 20
 
 test "each stroke joins its stars in turn by the shortest way, and nothing else is drawn" (
   places: [(WholeRightAscension, NorthernDeclination); 4],
-  strokes: [[OneOfFour; 3]; 2],
+  strokes: [Stroke; 2],
 ) {
   // These are all north of the equator, so that no line between them leaves London's sky.
   stars = places.map(((ra, dec)) => star("", F64(ra), F64(dec)))
   figure = Figure { name: "Two", strokes: strokes.map(stroke => stroke.map(index => Int(index))) }
   curves = plot(Sky { stars, figures: [figure] }, london, 1).drawings[0].curves
-  pairs = strokes.flat_map(stroke => [(stroke[0], stroke[1]), (stroke[1], stroke[2])])
+  pairs =
+    strokes.flat_map(stroke => List.filled_by(stroke.size - 1, at => (stroke[at], stroke[at + 1])))
   expect curves.size == pairs.size
 
   for at, (from, to) in pairs {
@@ -120,4 +123,13 @@ test "every figure star that rises is plotted, and no star that doesn't rise" (
 test "a brighter star never has a smaller dot" (a: Magnitude, b: Magnitude) {
   brighter = Dot { star: 0, name: "", point: plane.center, magnitude: min(a, b) }
   expect brighter.radius() >= Dot { ..brighter, magnitude: max(a, b) }.radius()
+}
+
+test "each magnitude that the eye can see has its own size, and any dot can be printed" {
+  radii = [-30, -1, 0, 1, 2, 3, 4, 5, 6, 30].map(whole => {
+    Dot { star: 0, name: "", point: plane.center, magnitude: whole * 1000 }.radius()
+  })
+
+  for at in 2..radii.size { expect radii[at] < 0.8 * radii[at - 1] }
+  expect radii.all(radius => 0.1 < radius < 2.0)
 }

@@ -20,6 +20,12 @@ test "a named zone has its summer time, in either hemisphere" {
   expect settings("Europe/Dublin") == "UTC UTC+1"
 }
 
+// In 1947, London had 134 days of UTC, 112 of UTC+1 and 119 of UTC+2.
+test "a zone with three settings gets its commonest two" {
+  expect find("Europe/London", Moment.from_seconds(-725_846_400))
+    == Clocks { standard: Offset { minutes: 0 }, summer: Offset { minutes: 120 } }
+}
+
 test "what isn't a zone is refused" {
   expect settings(each("", "Mars/Olympus", "+15", "-13", "5.30", "+0530")) == "unknown"
 }

@@ -11,6 +11,7 @@ fn cover_at(latitude: Latitude, summer: Offset? = none) -> Text {
 
 test "summer time gets a second row of hours" {
   expect cover_at(40.4).count(":00</text>") == 24
+  expect cover_at(40.4).contains("Hours are in UTC+1.")
   with_summer = cover_at(40.4, Offset { minutes: 120 })
   expect with_summer.count(":00</text>") == 48
   expect with_summer.contains("Outer hours are UTC+1. Inner hours are summer time, UTC+2.")
@@ -51,6 +52,15 @@ test "all the writing on the cover is on the part that's kept" {
         spot = printout.step(middle, turn, right, down)
         expect edge.encloses(spot) and not opening.encloses(spot)
       }
+    }
+  }
+}
+
+test "the legend stays clear of the directions" {
+  printed = printout.read(cover_at(F64(each(-90..91))))
+  for line in printed.layer("legend") {
+    for direction in printed.layer("compass") {
+      expect line.middle().y < direction.middle().y - 3.0
     }
   }
 }

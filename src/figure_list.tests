@@ -19,6 +19,10 @@ test "lines with one name make one figure, whatever the case of the letters" {
 
 expect parse("", stars) == []
 
+test "a byte-order mark isn't part of the first name" {
+  expect parse("\u{feff}Lyre: Vega", stars) == [Figure { name: "Lyre", strokes: [[0]] }]
+}
+
 test "a mistake is reported with its line" {
   expect mistake_in("\nA: Vega, Sirius") == "2: no star in the list is called Sirius"
   expect mistake_in("A: Vega, Twin") == "1: 2 stars are called Twin"

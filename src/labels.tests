@@ -20,6 +20,12 @@ test "a name moves aside for a star, and for the edge" {
   expect labels_for([dot("Vega", 0.0, 69.0)])[0].point.y < 69.0
 }
 
+test "a star of magnitude 2 is named, and a name keeps out from under the hub" {
+  [label] = labels_for([dot("Yildun", 0.0, 3.0, 2000)]) else panic("there's room below it")
+  expect label.point.radius() > window.hub_radius + 0.95
+  expect labels_for([dot("P", 0.0, 0.4)]) == []
+}
+
 test "a name that's wider than the sky is left off" {
   expect labels_for([dot("x".repeat(100_000), 0.0, 30.0)]) == []
 }

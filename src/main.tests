@@ -118,6 +118,23 @@ test "the sky comes from a list or a seed, and not both" with scenarios {
   })
 }
 
+test "the town's name and the seed are used" with scenarios {
+  with_tool(() => {
+    expect run_command("{oslo} --invent 7 --town Oslo --out a").exit_code == 0
+    expect run_command("{oslo} --invent 8 --out b").exit_code == 0
+    expect printout.read(saved("a/cover.svg")).layer("legend")[0].words == "Oslo"
+    expect saved("a/stars.svg") != saved("b/stars.svg")
+  })
+}
+
+test "a patch keeps 6 stars unless it's told otherwise" with scenarios {
+  with_tool(() => {
+    scenarios.write_file("cluster", "ra,dec,mag\n" + "3.8,24,4\n".repeat(8))
+    expect run_command("{oslo} --stars cluster --out o").stdout
+      == "Plotted 6 stars and 0 figures. Left out: 0 never rising, 2 thinned.\n"
+  })
+}
+
 test "a huge --per-patch thins nothing" with scenarios {
   with_tool(() => {
     expect run_command("{oslo} --stars stars --per-patch 92337203685477580 --out o").stdout
@@ -129,6 +146,14 @@ test "a longitude with the wrong sign gets a warning" with scenarios {
   with_tool(() => {
     result = run_command("--latitude 40 --longitude 105 --zone -7 --stars stars --out o")
     expect result.exit_code == 0 and result.stderr.contains("West is negative")
+  })
+}
+
+test "the warning starts beyond 3.5 hours from the sun, either way" with scenarios {
+  (longitude, is_warned) = each((52.5, false), (52.6, true), (-52.5, false), (-52.6, true))
+  with_tool(() => {
+    result = run_command("--latitude 40 --longitude {longitude} --zone 0 --stars stars --out o")
+    expect result.exit_code == 0 and result.stderr.contains("warning") == is_warned
   })
 }
 

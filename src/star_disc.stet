@@ -45,7 +45,7 @@ fn grid(view: Projection) -> Html {
     lines.push(sheet.spoke(view, F64(hour) * 15.0, 5.0, sky_radius))
   }
 
-  "<path d='{lines.join(" ")}' fill='none' stroke='#2d3f73' stroke-width='0.15'/>\n"
+  "<path id='grid' d='{lines.join(" ")}' fill='none' stroke='#2d3f73' stroke-width='0.15'/>\n"
 }
 
 fn figures(drawings: [chart.Drawing]) -> Html {

@@ -1,6 +1,7 @@
 import ./invented
 import ./plane { Point }
 import ./printout { Printout, degrees_apart }
+import ./sky
 
 fn disc_with(dots: List<chart.Dot>) -> Text {
   svg(Chart { dots, drawings: [], never_rise: 0, thinned: 0 }, Projection { latitude: -33.87 })
@@ -93,5 +94,27 @@ test "every dot, line and name of the chart is on the disc, in its place" {
     (texts, expected) = (printed.layer(layer), placed.filter(label => label.kind == kind))
     expect texts.map(text => text.words) == expected.map(label => label.words) and texts.size > 10
     for at, label in expected { expect texts[at].middle().distance_to(label.point) < 0.002 }
+  }
+}
+
+test "the grid has a circle every 30 degrees and a spoke every 2 hours, and no fill" {
+  view = Projection { latitude: each(51.5, -33.87) }
+  grid_lines = empty_disc(view.latitude).only("grid")
+  expect grid_lines.style.fill == "none"
+
+  radii = grid_lines.outlines.filter_map(outline => if outline is :circle(_, radius) {
+    radius
+  } else {
+    none
+  })
+
+  expect radii.size == 4
+  for at, radius in radii.sorted_by(radius => radius) {
+    expect radius.is_near(30.0 * F64(at + 1) * view.millimeters_per_degree(), 0.001)
+  }
+
+  for hour in 0..24 by 2 {
+    star = view.place(sky.Position { right_ascension: 15.0 * F64(hour), declination: 0.0 })
+    expect grid_lines.lines().count(line => line.all(end => degrees_apart(end, star) < 0.02)) == 1
   }
 }
