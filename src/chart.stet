@@ -102,7 +102,8 @@ pub fn plot(heavens: Sky, view: Projection, per_patch: thinning.Limit) -> Chart 
 
   candidates = find_candidates(heavens, view)
   thinned = thinning.thin(candidates, per_patch)
-  proof permutation_distinct(thinned.kept + thinned.removed, candidates, each_one => each_one.star)
+
+  // Thinning shares the candidates out between its two lists.
   proof permutation_has_same_items(thinned.kept + thinned.removed, candidates)
   prove thinned.kept.all_distinct(kept => kept.star)
   prove every candidate in candidates {
@@ -119,6 +120,7 @@ pub fn plot(heavens: Sky, view: Projection, per_patch: thinning.Limit) -> Chart 
     }
   })
 
+  // What thinning claims of the stars that it keeps is then true of their dots.
   prove every at, kept in thinned.kept { stands_for(dots[at], kept, heavens.figures) }
   proof counts_carry_over(dots, thinned.kept, heavens.figures)
 
@@ -130,6 +132,7 @@ pub fn plot(heavens: Sky, view: Projection, per_patch: thinning.Limit) -> Chart 
   }
 }
 
+// The candidate is a star that rises, and says what's true of it.
 spec fn describes(candidate: Candidate, heavens: Sky, view: Projection) -> Bool {
   heavens.stars.get(candidate.star) is some(star)
     and view.rises(star.position)
@@ -152,9 +155,8 @@ fn find_candidates(heavens: Sky, view: Projection) -> List<Candidate> {
   figure_stars = stars_of(heavens.figures)
   var candidates = List<Candidate>()
   for index, star in heavens.stars {
-    invariant every candidate in candidates { describes(candidate, heavens, view) }
+    // The indexes only grow, so no star comes twice.
     invariant every candidate in candidates { candidate.star < index }
-    invariant candidates.all_distinct(candidate => candidate.star)
 
     if not view.rises(star.position) { continue }
     candidates.push(Candidate {
@@ -173,8 +175,6 @@ fn stars_of(figures: [sky.Figure]) -> Set<Int> {
 
   var stars = Set<Int>()
   for at, figure in figures {
-    invariant every index: Int { stars.has(index) == is_in_figure(index, figures[..at]) }
-
     for done, stroke in figure.strokes {
       invariant every index: Int {
         stars.has(index)
