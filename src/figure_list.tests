@@ -19,8 +19,9 @@ test "lines with one name make one figure, whatever the case of the letters" {
 
 expect parse("", stars) == []
 
-test "a byte-order mark isn't part of the first name" {
-  expect parse("\u{feff}Lyre: Vega", stars) == [Figure { name: "Lyre", strokes: [[0]] }]
+test "a byte-order mark isn't part of the first line" {
+  expect parse("\u{feff}{each("", "# Summer\n")}Lyre: Vega", stars)
+    == [Figure { name: "Lyre", strokes: [[0]] }]
 }
 
 test "a mistake is reported with its line" {
