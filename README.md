@@ -41,24 +41,39 @@ The exit code is 1 for a mistake in a list, 2 for a bad option or a file that ca
 if the discs couldn't be saved.
 
 ## What's proved, and what's tested
-Proved:
-- A star list that's accepted gives one star for each row after the header, with its coordinates in
-  range. Reading the right numbers from a row, and reporting a mistake's line, are only tested.
-- The rim's list of days has exactly 365, in calendar order, with the right number in each month.
-  Drawing them as equal cells is only tested.
-- A star that never rises isn't plotted. Any other is plotted once, with its own name, place and
-  brightness, or is counted as thinned. A figure's star is always plotted if it rises.
-- Which stars rise follows the textbook's rule, to a billionth of a degree, and the disc has room
-  for each that does.
-- Within a patch, thinning never keeps a fainter star and removes a brighter one, unless the fainter
-  is a figure's. A star goes only if the patch keeps its full number of stars that are at least as
-  bright, and no patch keeps more than that number besides figures' stars. Drawing the result is
-  only tested.
+The proofs cover every input for which the code gives an answer. They stop at the chart and the list
+of days, so all that turns those into SVG is only tested.
 
-Only tested:
+Proved:
+- The rim's list of days has exactly 365, in calendar order, with the right number in each month.
+- A star list that's accepted gives one star for each row after the header, with its coordinates in
+  range. Accepting a good list, reading the right numbers from a row and reporting a mistake's line
+  are only tested.
+- Which stars rise follows the textbook's rule, for any star that's more than a billionth of a
+  degree from just touching the horizon. The scale leaves room on the disc for each that rises.
+- A star that never rises isn't on the chart. Any other is there once, with its own name and
+  brightness, or is counted as thinned. Each dot is where the projection puts its star, but the
+  projection itself is only tested.
+- A figure's star is always on the chart if it rises. Finding the stars that a figures file names,
+  and joining them with lines, are only tested.
+- A star that rises is only left out if its 8 mm square keeps its full number of stars that are at
+  least as bright, and then any fainter star there is a figure's. No square keeps more than that
+  number besides figures' stars. Which of two equally bright stars stays is only tested.
+
+Only tested, by reading the SVG back and measuring it:
+- The window shows the stars that are up. One test assembles the saved discs for six places, lines
+  up an hour's tick with a date, and compares the window with the sky.
+- The rim has 365 equal cells, and the days' numbers and the months' names and borders match them.
+- Each hour is at its tick, and each of the eight directions is at its part of the horizon.
+- The cover is clear in the window and solid around it, and its edge hides none of the dates.
+- Both discs have one center, and a scale in true millimeters.
+- Every dot, line and name of the chart is on the disc, and stands out from the paint beneath it.
+  The width of writing is estimated, since the font depends on the printer.
+
+Also only tested:
 - Lining up a date and an hour turns the sky to within a degree (4 minutes) of the textbook formula,
-  from 18:00 to 06:00 in the years 2025 to 2050. One test assembles the saved discs for six places,
-  and compares the window with the sky.
-- The window's shape, and that both discs have one center and scale.
-- Reading the lists and time zones, placing names, and inventing a sky.
+  from 18:00 to 06:00 in the years 2025 to 2050.
+- Reading the options and time zones, placing names, and inventing a sky.
 - A run that fails partway, or two runs at once, never leave discs from two different wheels.
+
+Checked on every run: the latitude, longitude, zone and `--per-patch` are in range.
