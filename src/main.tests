@@ -92,6 +92,15 @@ test "a name that isn't UTF-8 is reported with its line" with scenarios {
   })
 }
 
+// An old Mac ends each line with a CR alone.
+test "figures aren't lost behind a comment that ends in a CR" with scenarios {
+  with_tool(() => {
+    scenarios.write_file("mac", "# Ursa Major\rRider: Alcor\r")
+    expect run_command("{oslo} --stars stars --figures mac --per-patch 1 --out o")
+      == refusal(1, "mac: line 1: a CR isn't followed by an LF")
+  })
+}
+
 test "an option that's out of range is refused" with scenarios {
   (name, value) = each(
     ("--latitude", "90.1"),
