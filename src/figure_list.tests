@@ -31,3 +31,27 @@ test "a mistake is reported with its line" {
   expect mistake_in("Vega, Deneb") == "1: expected FIGURE: STAR, STAR, ..."
   expect mistake_in(": Vega") == "1: the figure has no name"
 }
+
+table Row | text: Str {
+  stroke  | "Lyre: Vega, Deneb"
+  comment | "# Summer"
+}
+
+table Ending | text: Str {
+  lf         | "\n"
+  cr_lf      | "\r\n"
+  cr         | "\r"
+}
+
+test "every stroke is read or the file is refused, however its lines end" (
+  rows: List<(Row, Ending)>,
+) {
+  text = rows.map(((row, ending)) => "{row.text}{ending.text}").join("")
+  if rows.find_where(((_, ending)) => ending == :cr) is some(at) and at < rows.size - 1 {
+    expect parse(text, stars) fails Mistake { .. }
+    expect mistake_in(text).starts_with("{at + 1}: ")
+  } else {
+    expect parse(text, stars).sum(figure => figure.strokes.size)
+      == rows.count(((row, _)) => row == :stroke)
+  }
+}
