@@ -18,8 +18,14 @@ pub fn parse(text: Str, stars: [Star]) -> List<Figure> {
 
   var figures = Map<Text, Figure>()
   for at, row in text.trim_prefix("\u{feff}").lines() {
-    if row.is_blank() or row.trim().starts_with("#") { continue }
     line = at + 1
+
+    // An editor shows what follows a CR as a new line, so it mustn't pass as part of a comment.
+    if row.trim().has('\r') {
+      fail Mistake { line, message: "a CR isn't followed by an LF" }
+    }
+
+    if row.is_blank() or row.trim().starts_with("#") { continue }
     (before, after) = row.cut(':')
     name = unicode.trim(before)
     members = after else fail Mistake { line, message: "expected FIGURE: STAR, STAR, ..." }
