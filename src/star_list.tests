@@ -71,3 +71,13 @@ test "a magnitude is read to the nearest thousandth" {
   expect parse("ra,dec,mag\n0,0,1.0014\n0,0,1.0016\n0,0,−1.0016").map(read => read.magnitude)
     == [1001, 1002, -1002]
 }
+
+test "a pair of ditto marks doesn't swallow a star" {
+  text = """
+    name,ra,dec,mag,in
+    Betelgeuse,5.9,7.4,0.5,Orion
+    Rigel,5.2,-8.2,0.1,"
+    Bellatrix,5.4,6.3,1.6,"
+    """
+  expect mistake_in(text) == "3: a quote runs on into another star's line"
+}
