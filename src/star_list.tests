@@ -81,3 +81,28 @@ test "a pair of ditto marks doesn't swallow a star" {
     """
   expect mistake_in(text) == "3: a quote runs on into another star's line"
 }
+
+test "wherever two quotes are put, each line gives its star or the first quote is reported" {
+  var lines: List<List<Text>> = [["name", "ra", "dec", "mag", "note"]]
+  note = each("", "x")
+  for name in ["A", "B", "C"] { lines.push([name, "1", "2", "3", note]) }
+  opening = each(0..20)
+  closing = each(opening..20)
+  lines[opening / 5][opening % 5].insert(0, "\"")
+  lines[closing / 5][closing % 5].add("\"")
+
+  text = lines.map(cells => cells.join(",")).join("\n")
+  if opening == closing {
+    expect parse(text).map(read => read.name) == ["A", "B", "C"]
+  } else {
+    expect parse(text) fails Mistake { .. }
+
+    // A header with two names run together may only show as the next row's having too many cells.
+    if opening >= 5 { expect mistake_in(text).starts_with("{opening / 5 + 1}: ") }
+  }
+}
+
+test "a note may have commas and several lines" {
+  expect parse("ra,dec,mag,note\n1,2,3,\"red, variable,\nand, in 1920, measured\"\n")
+    == [star("", 15.0, 2.0, 3000)]
+}
