@@ -30,6 +30,8 @@
 - Star names in the figures file match whatever their case. If a list has both `ra` and `ra_deg`,
   `ra` is used. A list with no stars is a mistake, and so is a line of either file that isn't UTF-8.
 - Lines of both files end in LF or CR LF. Lines that are parted by a CR alone are a mistake.
+- A quoted cell may have several lines. But if two lines of one row each have as many commas as a
+  whole row, it's a mistake, since stray quotes have probably swallowed a star.
 - A named zone gives its one or two commonest offsets in the 365 days from the run. The later one is
   called summer time. An offset has to be a whole quarter hour, from -12 to +14.
 - Clocks more than 3.5 hours from the sun get a warning, since a sign is probably wrong.

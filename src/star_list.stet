@@ -41,6 +41,7 @@ fn read_rows(text: Str) -> List<Star> {
   claim if succeeds { is_read_in_full(text, result) }
 
   var reader = csv.named_reader(text, ','), stars = List<Star>()
+  refuse_swallowed_rows(reader.names, reader.line)
   columns = find_columns(reader.names, reader.line)
   spec rows = csv.table_of(reader.remaining(), ',').size
   while reader.next() {
@@ -48,6 +49,7 @@ fn read_rows(text: Str) -> List<Star> {
     invariant reader.separator_byte() == ',' and not reader.is_exact()
     invariant every star in stars { star.position.is_on_sky() }
 
+    refuse_swallowed_rows(reader.row, reader.line)
     stars.push(parse_star(reader.row, columns, reader.line))
   }
 
@@ -56,6 +58,15 @@ fn read_rows(text: Str) -> List<Star> {
   }
 
   stars
+}
+
+// Two stray quotes, such as ditto marks, make one cell of all that's between them. That's good CSV,
+// but unlike a long note, it leaves a row with several lines that each have a whole row's commas.
+fn refuse_swallowed_rows(row: [Text], line: Int) {
+  if not row.any(cell => cell.has('\n')) { return }
+  if row.join(",").lines().count(part => part.count(",") >= row.size - 1) > 1 {
+    fail Mistake { line, message: "a quote runs on into another star's line" }
+  }
 }
 
 fn find_columns(header: [Text], line: Int) -> Columns {
