@@ -17,6 +17,10 @@ test "columns are found by name, and others are ignored" {
     == [star("", 300.0, 10.0, 2500)]
 }
 
+test "columns that are ignored may share a name" {
+  expect parse("ra,error,dec,error,mag\n2,0.1,10,0.2,3\n") == [star("", 30.0, 10.0, 3000)]
+}
+
 test "a mistake is reported with its line" {
   start = "name,ra,dec,mag\nA,1,2,3\n\n"
   expect mistake_in("{start}B,101.3,2,3")
