@@ -21,6 +21,23 @@ test "columns that are ignored may share a name" {
   expect parse("ra,error,dec,error,mag\n2,0.1,10,0.2,3\n") == [star("", 30.0, 10.0, 3000)]
 }
 
+table Other | title: Str {
+  error     | "error"
+  capital   | "Error"
+  similar   | "ra_error"
+  untitled  | ""
+}
+
+test "no other columns change what's read, wherever they are" (others: List<(Other, u8)>) {
+  var columns: List<(Text, Text)> = [("name", "Vega"), ("ra", "2"), ("dec", "10"), ("mag", "3")]
+  for (other, place) in others {
+    columns.insert(Int(place) % (columns.size + 1), (other.title, "7"))
+  }
+
+  (header, row) = (columns.map(column => column.0), columns.map(column => column.1))
+  expect parse("{header.join(",")}\n{row.join(",")}") == [star("Vega", 30.0, 10.0, 3000)]
+}
+
 test "a mistake is reported with its line" {
   start = "name,ra,dec,mag\nA,1,2,3\n\n"
   expect mistake_in("{start}B,101.3,2,3")
