@@ -16,6 +16,7 @@ table RightAscensionUnit | column: Str | full_circle: F64 | expected: Str {
 
 // Where each value is in a row.
 data Columns {
+  count: Int,
   name: Int?,
   right_ascension: Int,
   unit: RightAscensionUnit,
@@ -40,9 +41,11 @@ pub fn parse(text: Str) -> List<Star> {
 fn read_rows(text: Str) -> List<Star> {
   claim if succeeds { is_read_in_full(text, result) }
 
-  var reader = csv.named_reader(text, ','), stars = List<Star>()
-  refuse_swallowed_rows(reader.names, reader.line)
-  columns = find_columns(reader.names, reader.line)
+  // A named reader won't do, since it refuses a repeated name even among the ignored columns.
+  var reader = csv.reader(text, ','), stars = List<Star>()
+  _ = reader.next()  // An empty file leaves the row empty, so its columns are reported missing.
+  refuse_swallowed_rows(reader.row, reader.line)
+  columns = find_columns(reader.row, reader.line)
   spec rows = csv.table_of(reader.remaining(), ',').size
   while reader.next() {
     invariant stars.size + csv.table_of(reader.remaining(), ',').size == rows
@@ -79,6 +82,7 @@ fn find_columns(header: [Text], line: Int) -> Columns {
 
   unit = RightAscensionUnit.all.first_where(each_unit => names.has(each_unit.column)) else :hours
   Columns {
+    count: header.size,
     name: names.find("name"),
     right_ascension: required_column(names, unit.column, line),
     unit,
@@ -93,6 +97,10 @@ fn required_column(names: [Text], name: Str, line: Int) -> Int {
 
 fn parse_star(row: [Text], columns: Columns, line: Int) -> Star {
   claim if succeeds { result.position.is_on_sky() }
+
+  if row.size != columns.count {
+    fail Mistake { line, message: "a row has a different number of cells than the header" }
+  }
 
   unit = columns.unit
   in_units = angles.parse_between(row[columns.right_ascension].trim(), 0.0, unit.full_circle)
