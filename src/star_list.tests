@@ -127,3 +127,8 @@ test "a note may have commas and several lines" {
   expect parse("ra,dec,mag,note\n1,2,3,\"red, variable,\nand, in 1920, measured\"\n")
     == [star("", 15.0, 2.0, 3000)]
 }
+
+// Python and spreadsheets write a number this small with an exponent.
+test "a star just past 0 hours, or just off the equator, is read" {
+  expect parse("ra_deg,dec,mag\n9e-05,-6.1E-05,3") == [star("", 0.00009, -0.000061, 3000)]
+}
