@@ -22,7 +22,7 @@ The star list is CSV. Columns are found by name, and any others are ignored.
 | Column | Holds |
 |-|-|
 | `name` | optional, but a figure's stars each need their own |
-| `ra` | right ascension in hours, as `6.7525`, `6:45:09` or `6 45.1`. For degrees, call it `ra_deg` |
+| `ra` | right ascension in hours, as `6.7525`, `6e-05`, `6:45:09` or `6 45.1`. For degrees, call it `ra_deg` |
 | `dec` | declination in degrees, in the same forms |
 | `mag` | magnitude, from -30 to 30 |
 
