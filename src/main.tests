@@ -173,6 +173,17 @@ test "a folder that can't be made is reported" with scenarios {
   })
 }
 
+test "a full disk leaves the old wheel whole" with scenarios {
+  with_tool(() => {
+    expect run_command("{oslo} --stars stars --out o").exit_code == 0
+    before = (saved("o/stars.svg"), saved("o/cover.svg"))
+    scenarios.main_host().edit_disk(disk => { disk.free_bytes = 0 })
+    expect run_command("{sydney} --invent 7 --out o").exit_code == 3
+    expect read_file("o/cover.svg") is not none
+    expect (saved("o/stars.svg"), saved("o/cover.svg")) == before
+  })
+}
+
 test "a run that's cut short never leaves discs from two wheels" with scenarios {
   with_tool(() => {
     expect run_command("{oslo} --stars stars --out o").exit_code == 0
