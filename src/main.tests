@@ -184,6 +184,30 @@ test "a full disk leaves the old wheel whole" with scenarios {
   })
 }
 
+// Returns every file in the folder, hidden ones too.
+fn files_in(folder: Str) -> Map<Text, List<u8>> {
+  scenarios.main_host().edit_disk(disk => {
+    Map.of_pairs(disk.files.filter_map((path, contents) => {
+      ("{try path.strip_prefix("{folder}/")}", contents)
+    }))
+  })
+}
+
+test "with any amount of room, a run saves the new wheel or changes nothing" with scenarios {
+  with_tool(() => {
+    expect run_command("{oslo} --stars stars --out o").exit_code == 0
+    expect run_command("{sydney} --stars stars --out new").exit_code == 0
+    (before, wanted) = (files_in("o"), files_in("new"))
+    needed = wanted["stars.svg"].size + wanted["cover.svg"].size
+    room = needed * each(0..=20) / 16
+    scenarios.main_host().edit_disk(disk => { disk.free_bytes = room })
+
+    exit_code = run_command("{sydney} --stars stars --out o").exit_code
+    expect exit_code == 0 or (exit_code == 3 and room < needed)
+    expect files_in("o") == if exit_code == 0 { wanted } else { before }
+  })
+}
+
 test "a run that's cut short never leaves discs from two wheels" with scenarios {
   with_tool(() => {
     expect run_command("{oslo} --stars stars --out o").exit_code == 0
