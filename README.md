@@ -74,6 +74,7 @@ Also only tested:
 - Lining up a date and an hour turns the sky to within a degree (4 minutes) of the textbook formula,
   from 18:00 to 06:00 in the years 2025 to 2050.
 - Reading the options and time zones, placing names, and inventing a sky.
-- A run that fails partway, or two runs at once, never leave discs from two different wheels.
+- A run that fails partway, or two runs at once, never leave discs from two different wheels. A full
+  disk leaves the old wheel as it was.
 
 Checked on every run: the latitude, longitude, zone and `--per-patch` are in range.

@@ -116,14 +116,28 @@ fn as_text(contents: [u8]) -> Str {
   }
 }
 
-// The old cover goes first and the new one comes last, so a run that's cut short can't leave discs
-// from two different wheels. The lock does the same for two runs at once.
+// Both discs are written as drafts first, so a full disk leaves the old wheel whole. Then the old
+// cover goes first and the new one comes last, so a run that's cut short can't leave discs from two
+// different wheels. The lock does the same for two runs at once.
 fn save_discs(folder: Path, stars: Str, cover_disc: Str) {
   io.make_folders(folder)
   _lock = io.lock("{folder}/")
+  stars_draft = write_draft(folder, "stars.svg", stars)
+  cover_draft = write_draft(folder, "cover.svg", cover_disc) catch e {
+    io.remove(stars_draft)
+    fail e
+  }
+
   io.remove("{folder}/cover.svg")
-  io.save("{folder}/stars.svg", stars)
-  io.save("{folder}/cover.svg", cover_disc)
+  io.rename(stars_draft, "{folder}/stars.svg")
+  io.rename(cover_draft, "{folder}/cover.svg")
+}
+
+fn write_draft(folder: Path, name: Str, contents: Str) -> Path {
+  draft: Path = "{folder}/.{name}.draft"
+  io.remove(draft)  // A run that was cut short may have left one.
+  io.stage("{folder}/{name}", contents, at: draft)
+  draft
 }
 
 fn summary(plotted: Chart) -> Text {

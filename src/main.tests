@@ -215,6 +215,10 @@ test "a run that's cut short never leaves discs from two wheels" with scenarios 
     if read_file("o/cover.svg") is some(cover_disc) {
       expect cover_disc.contains("59.9° N") == saved("o/stars.svg").contains("59.9° N")
     }
+
+    // The next run isn't stopped by a draft that was left, and clears it away.
+    expect run_command("{sydney} --stars stars --out o").exit_code == 0
+    expect files_in("o").keys().sorted() == ["cover.svg", "stars.svg"]
   })
 }
 
