@@ -173,6 +173,17 @@ test "a folder that can't be made is reported" with scenarios {
   })
 }
 
+test "a list is never replaced by a disc" with scenarios {
+  (option, contents) = each(("--stars", star_csv), ("--stars stars --figures", "Rider: Alcor"))
+  (name, folder) = (each("stars.svg", "cover.svg"), each("o", "./o/"))
+  with_tool(() => {
+    scenarios.write_file("o/{name}", contents)
+    expect run_command("{oslo} {option} o/{name} --out {folder}")
+      == refusal(2, "o/{name}: a disc would be saved over it")
+    expect saved("o/{name}") == contents
+  })
+}
+
 test "a full disk leaves the old wheel whole" with scenarios {
   with_tool(() => {
     expect run_command("{oslo} --stars stars --out o").exit_code == 0
