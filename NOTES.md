@@ -37,6 +37,7 @@
 - Clocks more than 3.5 hours from the sun get a warning, since a sign is probably wrong.
 - A wheel for the equator is drawn around the north pole.
 - Toward the poles, the cover leaves off the lines of its legend that the window has no room for.
+- A list that's in a disc's place in the output folder is refused, as a bad option.
 - A run replaces the discs in its folder, but stops if either is a symbolic link. If there's no room
   for both new discs beside the old ones, the old ones stay. A run that's killed, or whose disk
   breaks, may leave hidden drafts and no cover, until the next run.

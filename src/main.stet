@@ -58,6 +58,8 @@ fn run(options: Options) {
   town = find_town(options)
   view = Projection { latitude: town.latitude }
   plotted = chart.plot(find_sky(options), view, options.per_patch)
+  protect_list(options.stars, options.out.path())
+  protect_list(options.figures, options.out.path())
   save_discs(options.out.path(), star_disc.svg(plotted, view), cover.svg(town)) catch e {
     fail Failure.not_saved("the discs weren't saved: {e}")
   }
@@ -113,6 +115,19 @@ fn as_text(contents: [u8]) -> Str {
   fail Mistake {
     line: 1 + contents[..at].count(byte => byte == '\n'),
     message: "it isn't UTF-8 text",
+  }
+}
+
+fn protect_list(list: cli.File?, folder: Path) {
+  file = list else return
+  for name in ["stars.svg", "cover.svg"] {
+    is_in_the_way = io.is_same_file(file.path(), "{folder}/{name}") catch e {
+      fail Failure.not_saved("the discs weren't saved: {e}")
+    }
+
+    if is_in_the_way {
+      fail Failure.bad_option("{file}: a disc would be saved over it")
+    }
   }
 }
 
