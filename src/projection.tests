@@ -1,4 +1,5 @@
 import ./almanac
+import ./angles
 
 type WholeLatitude = Int where -90 <= it <= 90
 type WholeAngle = Int where -360 <= it <= 360
@@ -23,6 +24,11 @@ test "a star that only touches the horizon doesn't rise" {
   expect Projection { latitude: 52.0 }.rises(at(0.0, -37.99))
   expect not Projection { latitude: -34.0 }.rises(at(0.0, 56.0))
   expect Projection { latitude: -34.0 }.rises(at(0.0, 55.99))
+}
+
+test "a star that only touches the horizon doesn't rise by a rounding error" {
+  declination = angles.parse("-89:52:12") else panic("it's -89.87")
+  expect not Projection { latitude: 0.13 }.rises(at(0.0, declination))
 }
 
 test "a star rises if it's ever up, and then it fits on the disc" (
