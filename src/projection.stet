@@ -41,12 +41,14 @@ pub fn Projection.place(self, position: Position) -> Point {
 
 // A star is highest on the meridian, where this difference is its angle from the zenith.
 pub fn Projection.rises(self, position: Position) -> Bool {
-  // The textbook's rule, with a margin for rounding: a star rises if it's farther from the hidden
-  // pole than that pole is below the horizon. At the equator, neither pole rises.
+  // The textbook's rule: a star rises if it's farther from the hidden pole than that pole is below
+  // the horizon. One that only touches the horizon doesn't, however its numbers were rounded. So at
+  // the equator, neither pole rises.
   spec depth = @latitude.abs()
   spec from_hidden_pole = 90.0
     + if @latitude < 0.0 { -position.declination } else { position.declination }
-  claim if position.is_on_sky() and from_hidden_pole < depth - 1e-9 { not result }
+  claim if position.is_on_sky() and from_hidden_pole <= depth + 1e-12 { not result }
+  claim if position.is_on_sky() and from_hidden_pole >= depth + 180.0 - 1e-12 { not result }
   claim if position.is_on_sky() and depth + 1e-9 < from_hidden_pole < depth + 180.0 - 1e-9 {
     result
   }
