@@ -49,8 +49,9 @@ Proved:
 - A star list that's accepted gives one star for each row after the header, with its coordinates in
   range. Accepting a good list, reading the right numbers from a row and reporting a mistake's line
   are only tested.
-- Which stars rise follows the textbook's rule, for any star that's more than a billionth of a
-  degree from just touching the horizon. The scale leaves room on the disc for each that rises.
+- Which stars rise follows the textbook's rule. A star that at best touches the horizon doesn't, and
+  one that clears it by more than a billionth of a degree does. The scale leaves room on the disc for
+  each that rises.
 - A star that never rises isn't on the chart. Any other is there once, with its own name and
   brightness, or is counted as thinned. Each dot is where the projection puts its star, but the
   projection itself is only tested.

@@ -11,6 +11,9 @@ import ./sky { Position }
 // The radius of the circle of stars that just touch the horizon, in millimeters.
 pub const sky_radius = 70.0
 
+// In degrees. It's far more than reading an angle can lose, and far less than a catalog can tell.
+const rounding_margin = 1e-10
+
 // Degrees north of the equator.
 pub type Latitude = F64 where -90.0 <= it <= 90.0, "has to be degrees from -90 to 90"
 
@@ -57,7 +60,7 @@ pub fn Projection.rises(self, position: Position) -> Bool {
   spec radius = @declination_radius(position.declination)
   claim if position.is_on_sky() and result { 0.0 <= radius <= sky_radius + 1e-9 }
 
-  (@latitude - position.declination).abs() < 90.0
+  (@latitude - position.declination).abs() < 90.0 - rounding_margin
 }
 
 // Returns how far the horizon is from the center, at an angle on the cover.
