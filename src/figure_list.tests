@@ -17,6 +17,11 @@ test "lines with one name make one figure, whatever the case of the letters" {
   ]
 }
 
+test "a name matches whatever its case, beyond ASCII too" {
+  listed = [Star { ..stars[0], name: "Électre" }]
+  expect parse("A: {each("Électre", "électre", "ÉLECTRE")}", listed)[0].strokes == [[0]]
+}
+
 expect parse("", stars) == []
 
 test "a byte-order mark isn't part of the first line" {

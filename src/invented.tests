@@ -20,3 +20,17 @@ test "any seed gives stars on the sky, and figures that are each in one piece" (
     expect reached.size >= 4 and reached == Set.of(figure.strokes.join([]))
   }
 }
+
+test "no eighth of an invented sky is short of stars that are in no figure" (seed: Int) {
+  var by_eighth = Map<(Int, Bool), Int>()
+  heavens = invent(seed)
+  in_figures = Set.of(heavens.figures.flat_map(figure => figure.strokes.join([])))
+  for index, each_star in heavens.stars {
+    if in_figures.has(index) { continue }
+    quarter = (each_star.position.right_ascension / 90.0).floor().to_int_clamped(0, 3)
+    by_eighth.increment((quarter, each_star.position.declination < 0.0))
+  }
+
+  // The 800 scattered stars alone give each about 100.
+  expect by_eighth.size == 8 and by_eighth.all((_, count) => count > 30)
+}

@@ -26,6 +26,11 @@ test "a star of magnitude 2 is named, and a name keeps out from under the hub" {
   expect labels_for([dot("P", 0.0, 0.4)]) == []
 }
 
+test "the brighter of two stars has first choice of a place for its name" {
+  labels = labels_for([dot("Castor", 0.0, 30.0, 1000), dot("Pollux", 0.1, 30.0, 1100)])
+  expect labels.first_where(label => label.point.y > 31.0)?.words == "Castor"
+}
+
 test "a name that's wider than the sky is left off" {
   expect labels_for([dot("x".repeat(100_000), 0.0, 30.0)]) == []
 }

@@ -132,3 +132,7 @@ test "a note may have commas and several lines" {
 test "a star just past 0 hours, or just off the equator, is read" {
   expect parse("ra_deg,dec,mag\n9e-05,-6.1E-05,3") == [star("", 0.00009, -0.000061, 3000)]
 }
+
+test "the space around a name isn't part of it" {
+  expect parse("name,ra,dec,mag\n Al Nair\u{a0},0,0,0")[0].name == "Al Nair"
+}
