@@ -65,6 +65,17 @@ test "the legend stays clear of the directions" {
   }
 }
 
+test "a town's name of any length stays inside the hour ring" {
+  name = "N".repeat(each(1..80))
+  settings = Clocks { standard: Offset { minutes: 0 } }
+  printed = printout.read(svg(Town { name, latitude: 50.0, longitude: 0.0, clocks: settings }))
+  [:writing(middle, turn, size)] = printed.layer("legend")[0].outlines else panic("it's text")
+
+  // Capitals average up to 0.7 of the font's size in width.
+  corner = printout.step(middle, turn, F64(name.size) * size * 0.35, -size / 3.0)
+  expect printed.paint_at(corner) == pale_blue
+}
+
 type WholeLongitude = Int where -180 <= it <= 180
 type QuarterHours = Int where -48 <= it <= 52
 
