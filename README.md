@@ -47,11 +47,11 @@ of days, so all that turns those into SVG is only tested.
 Proved:
 - The rim's list of days has exactly 365, in calendar order, with the right number in each month.
 - A star list that's accepted gives one star for each row after the header, with its coordinates in
-  range. Accepting a good list, reading the right numbers from a row and reporting a mistake's line
-  are only tested.
+  range. A row with quotes may have several lines, so it's only tested that stray quotes don't hide
+  a star. So are accepting a good list, reading a row's numbers and reporting a mistake's line.
 - Which stars rise follows the textbook's rule. A star that at best touches the horizon doesn't, and
-  one that clears it by more than a billionth of a degree does. The scale leaves room on the disc for
-  each that rises.
+  one that clears it by more than a billionth of a degree does. The scale leaves room on the disc
+  for each that rises.
 - A star that never rises isn't on the chart. Any other is there once, with its own name and
   brightness, or is counted as thinned. Each dot is where the projection puts its star, but the
   projection itself is only tested.
@@ -62,8 +62,9 @@ Proved:
   number besides figures' stars. Which of two equally bright stars stays is only tested.
 
 Only tested, by reading the SVG back and measuring it:
-- The window shows the stars that are up. One test assembles the saved discs for six places, lines
-  up an hour's tick with a date, and compares the window with the sky.
+- The window shows the stars that are up, except behind the pin's hub and its bridge. One test
+  assembles the saved discs for six places, lines up an hour's tick with a date, and compares the
+  window with the sky.
 - The rim has 365 equal cells, and the days' numbers and the months' names and borders match them.
 - Each hour is at its tick, and each of the eight directions is at its part of the horizon.
 - The cover is clear in the window and solid around it, and its edge hides none of the dates.
@@ -74,7 +75,7 @@ Only tested, by reading the SVG back and measuring it:
 Also only tested:
 - Lining up a date and an hour turns the sky to within a degree (4 minutes) of the textbook formula,
   from 18:00 to 06:00 in the years 2025 to 2050.
-- Reading the options and time zones, placing names, and inventing a sky.
+- Reading the options, time zones and figures file, placing names, and inventing a sky.
 - A run that fails partway, or two runs at once, never leave discs from two different wheels. A full
   disk leaves the old wheel as it was.
 

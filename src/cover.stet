@@ -92,7 +92,7 @@ fn compass(view: Projection) -> Html {
 }
 
 // The space above the window shrinks toward the poles, so this has as many lines as fit. The sheet
-// says the rest below the disc.
+// says the rest below the disc, apart from the town's name.
 fn legend(town: Town, view: Projection) -> Html {
   // A long name is set smaller, to stay clear of the hour ring even in capitals.
   name_size = min(7.0, 100.0 / F64(max(unicode.display_width(town.name), 1)))
