@@ -10,8 +10,8 @@
   thinning and the window could never show it.
 - **What holds the two discs together?** They turn about the pole, which is inside the window. So
   the cover keeps a small hub for a pin, on a narrow bridge, and those hide a little of the sky.
-  From London that's all within 6 degrees of the pole, so Polaris is never seen. A cover of clear
-  film, or a sleeve that holds the star disc by its edge, would need no hub.
+  From London the hub covers 6 degrees around the pole, so Polaris is never seen. A cover of clear
+  film, or a sleeve that holds the star disc by its edge, would need no hub or bridge.
 - **Should case tell two stars apart?** Here it doesn't, so a figure can't use `q Car` from a list
   that also has `Q Car`, until one is renamed. An exact match could win instead.
 - **What of a zone that's about to change for good?** Its old and new offsets are printed as
