@@ -1,4 +1,4 @@
-// Stars and constellation figures, wherever they came from.
+// Stars, constellation figures and the club's targets, wherever they came from.
 
 // A point of the sky. Both angles are in degrees.
 pub data Position { right_ascension: F64, declination: F64 }
@@ -17,6 +17,11 @@ pub data Star { name: Text, position: Position, magnitude: Magnitude }
 pub data Figure { name: Text, strokes: List<List<Int>> }
 
 pub data Sky { stars: List<Star>, figures: List<Figure> = [] }
+
+pub type TargetKind = galaxy | cluster | nebula | double | other
+
+// Targets aren't part of a Sky, so they can't change which stars are plotted.
+pub data Target { name: Text, kind: TargetKind, position: Position }
 
 // Returns none if the number is out of range.
 pub fn to_magnitude(number: F64) -> Magnitude? {
