@@ -19,6 +19,11 @@ pub table Month | days: Int {
 
 pub data Day { month: Month, number: Int }
 
+// Returns a date such as 31 January.
+pub fn Day.label(self) -> Text {
+  "{@number} {@month.name[..1].upper_ascii()}{@month.name[1..]}"
+}
+
 // "Thirty days hath September", kept apart from the table so that each checks the other.
 spec fn length_by_rhyme(month: Month) -> Int {
   match month {

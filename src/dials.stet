@@ -6,6 +6,7 @@
 
 import ./calendar { days_in_year }
 import ./clocks { Offset }
+import ./projection { rounding_margin }
 
 // Degrees east of Greenwich.
 pub type Longitude = F64 where -180.0 <= it <= 180.0, "has to be degrees from -180 to 180"
@@ -20,6 +21,14 @@ const new_year_sidereal_time = 100.7
 // Returns the middle of a day's division on the star disc, where day 0 is 1 January. A division
 // stands for a whole night, so it's set for the midnight that ends the day.
 pub fn date_angle(day: Int) -> F64 { -(new_year_sidereal_time + F64(day + 1) * degrees_per_day) }
+
+// Returns the day whose division is at an angle on the star disc. On a border, that's the later
+// day.
+pub fn day_at(angle: F64) -> Int {
+  divisions = (date_angle(0) - angle + rounding_margin) / degrees_per_day
+  day = (divisions + 0.5).floor().to_int() else panic("the angle is within a few turns")
+  day.floor_mod(days_in_year)
+}
 
 // Returns where a time on the town's clocks is on the cover.
 pub fn hour_angle(hour: F64, longitude: Longitude, offset: Offset) -> F64 {

@@ -28,3 +28,12 @@ test "clocks are compared with the sun across the date line" {
   expect hours_ahead_of_sun(-7.5, Offset { minutes: 60 }) == 1.5
   expect hours_ahead_of_sun(-157.5, Offset { minutes: 14 * 60 }) == 0.5
 }
+
+test "the day at an angle is the one whose division is there" {
+  turns = each(-2.0, 0.0, 1.0)
+  for day in 0..days_in_year {
+    for share in [0.5, 0.0, -0.499] {
+      expect day_at(date_angle(day) + share * degrees_per_day + turns * 360.0) == day
+    }
+  }
+}

@@ -12,7 +12,7 @@ import ./sky { Position }
 pub const sky_radius = 70.0
 
 // In degrees. It's far more than reading an angle can lose, and far less than a catalog can tell.
-const rounding_margin = 1e-10
+pub const rounding_margin = 1e-10
 
 // Degrees north of the equator.
 pub type Latitude = F64 where -90.0 <= it <= 90.0, "has to be degrees from -90 to 90"
@@ -61,6 +61,12 @@ pub fn Projection.rises(self, position: Position) -> Bool {
   claim if position.is_on_sky() and result { 0.0 <= radius <= sky_radius + 1e-9 }
 
   (@latitude - position.declination).abs() < 90.0 - rounding_margin
+}
+
+// Returns the degrees above the horizon at the meridian, to the nearest whole one, with halves up.
+pub fn Projection.greatest_height(self, position: Position) -> Int {
+  height = 90.0 - (@latitude - position.declination).abs()
+  (height + 0.5 + rounding_margin).floor().to_int() else panic("the position is on the sky")
 }
 
 // Returns how far the horizon is from the center, at an angle on the cover.
