@@ -12,22 +12,26 @@ import ./dials
 import ./figure_list
 import ./invented
 import ./projection { Projection }
-import ./sky { Sky }
+import ./sky { Sky, Target }
 import ./star_disc
 import ./star_list { Mistake }
+import ./target_list
+import ./targets { Entry, Meeting }
 import ./thinning
 
 // Makes a two-piece rotating star chart for one town.
 data Options {
   latitude: projection.Latitude,  // degrees north, negative for south
-  longitude: dials.Longitude,     // degrees east, negative for west
-  zone: Text,                     // a time zone, such as Europe/Oslo or +5:30
-  town: Text = "Star Wheel",      // the name on the cover
-  stars: cli.File?,               // a CSV star list, with the columns name, ra, dec and mag
-  figures: cli.File?,             // constellations, in lines such as "Lyra: Vega, Sheliak, Sulafat"
-  invent: Int?,                   // make up a sky from this number, in place of --stars
+  longitude: dials.Longitude,  // degrees east, negative for west
+  zone: Text,  // a time zone, such as Europe/Oslo or +5:30
+  town: Text = "Star Wheel",  // the name on the cover
+  stars: cli.File?,  // a CSV star list, with the columns name, ra, dec and mag
+  figures: cli.File?,  // constellations, in lines such as "Lyra: Vega, Sheliak, Sulafat"
+  invent: Int?,  // make up a sky from this number, in place of --stars
   per_patch: thinning.Limit = 6,  // how many stars an 8 mm square holds before it's thinned
-  out: cli.File,                  // the folder for stars.svg and cover.svg
+  targets: cli.File?,  // a CSV list of things to see, with name, kind, ra and dec
+  hour: targets.Hour?,  // when you meet to see the targets, in standard time (default: 21)
+  out: cli.File,  // the folder for stars.svg and cover.svg
 }
 
 Options is cli.Cli {
@@ -36,8 +40,11 @@ Options is cli.Cli {
   zone as "--zone ZONE",
   town as "--town NAME",
   invent as "--invent SEED",
+  hour as "--hour H",
   out as "--out DIR"
 }
+
+const default_hour: targets.Hour = 21
 
 type Failure = bad_list(LogLine) | bad_option(LogLine) | not_saved(LogLine)
 
@@ -56,15 +63,21 @@ fn main() -> u8 {
 
 fn run(options: Options) {
   town = find_town(options)
+  meeting = find_meeting(options, town)
   view = Projection { latitude: town.latitude }
   plotted = chart.plot(find_sky(options), view, options.per_patch)
-  protect_list(options.stars, options.out.path())
-  protect_list(options.figures, options.out.path())
+  listed = find_targets(options)
+  entries = targets.enter(listed, view, meeting)
+  for list in [options.stars, options.figures, options.targets] {
+    protect_list(list, options.out.path())
+  }
+
   save_discs(options.out.path(), star_disc.svg(plotted, view), cover.svg(town)) catch e {
     fail Failure.not_saved("the discs weren't saved: {e}")
   }
 
   Console.print(summary(plotted))
+  for at, target in listed { Console.print(season(target, entries[at])) }
 }
 
 fn find_town(options: Options) -> Town {
@@ -84,6 +97,23 @@ fn find_town(options: Options) -> Town {
     longitude: options.longitude,
     clocks: settings,
   }
+}
+
+fn find_meeting(options: Options, town: Town) -> Meeting {
+  if options.hour is not none and options.targets is none {
+    fail Failure.bad_option("--hour needs --targets")
+  }
+
+  Meeting {
+    hour: options.hour else default_hour,
+    longitude: town.longitude,
+    offset: town.clocks.standard,
+  }
+}
+
+fn find_targets(options: Options) -> List<Target> {
+  file = options.targets else return []
+  read_list(file, text => target_list.parse(text))
 }
 
 fn find_sky(options: Options) -> Sky {
@@ -160,4 +190,10 @@ fn summary(plotted: Chart) -> Text {
   figures = plotted.drawings.size.with_noun("figure", "figures")
   (never_rise, thinned) = (plotted.never_rise.with_commas(), plotted.thinned.with_commas())
   "Plotted {stars} and {figures}. Left out: {never_rise} never rising, {thinned} thinned."
+}
+
+fn season(target: Target, risen: Entry?) -> Text {
+  subject = "{target.name} ({target.kind.name})"
+  entry = risen else return "{subject}: never rises"
+  "{entry.number}. {subject}: {entry.height}° high on {entry.date.label()}"
 }

@@ -16,6 +16,7 @@ fn with_tool(scene: fn()) {
   files: [(Str, [u8])] = [
     ("stars", star_csv),
     ("figures", "Rider: Alcor"),
+    ("targets", "name,kind,ra,dec\nM42,nebula,5:35.3,-5:23"),
     ("bad", "ra,dec,mag\n1,95,3"),
   ]
   scenarios.run(main, autostart: false, files: files, scene)
@@ -236,5 +237,158 @@ test "a run that's cut short never leaves discs from two wheels" with scenarios 
 test "two runs at once leave one run's pair of discs" with scenarios {
   with_tool(() => {
     check_concurrent("{oslo} --stars stars --out o", "{sydney} --stars stars --out o")
+  })
+}
+
+const three_stars = """
+  name,ra,dec,mag
+  Sirius,6:45.1,-16:43,-1.5
+  Vega,18:36.9,+38:47,0.0
+  Canopus,6:24.0,-52:42,-0.7
+  """
+
+fn run_with_targets(options: Str, list: Str, stars: Str = three_stars) -> CommandResult {
+  var result = CommandResult {}
+  with_tool(() => {
+    scenarios.write_file("stars", stars)
+    scenarios.write_file("targets", list)
+    result = run_command("{options} --targets targets --out o")
+  })
+
+  result
+}
+
+test "each target's season follows the summary" with scenarios {
+  list = """
+    name,kind,ra,dec
+    M42,nebula,5:35.3,-5:23
+    Omega Centauri,cluster,13:26.8,-47:29
+    M31,galaxy,0:42.7,+41:16
+    M7,cluster,17:53.9,-34:48
+    Albireo,double,19:30.7,+27:58
+    """
+  options = "--latitude 51.45 --longitude -2.59 --zone Europe/London --stars stars"
+  expect run_with_targets(options, list) == CommandResult {
+    stdout: """
+      Plotted 2 stars and 0 figures. Left out: 1 never rising, 0 thinned.
+      1. M42 (nebula): 33° high on 31 January
+      Omega Centauri (cluster): never rises
+      2. M31 (galaxy): 80° high on 18 November
+      3. M7 (cluster): 4° high on 6 August
+      4. Albireo (double): 67° high on 31 August
+
+      """,
+  }
+}
+
+test "seasons are for the club's hour, in the south too" with scenarios {
+  list = """
+    dec,mag,Kind,ra_deg,name
+    89.26,2.0,double,37.95,Polaris
+    -72.08,,CLUSTER,6.02,47 Tucanae
+    -62.5,dark,Other,192.5," Coalsack, by Crux "
+    -43.02,6.8,galaxy,201.37,Centaurus A
+    """
+  options = "--latitude -33.87 --longitude 151.21 --zone +10 --stars stars --hour 20"
+  expect run_with_targets(options, list) == CommandResult {
+    stdout: """
+      Plotted 3 stars and 0 figures. Left out: 0 never rising, 0 thinned.
+      Polaris (double): never rises
+      1. 47 Tucanae (cluster): 52° high on 25 November
+      2. Coalsack, by Crux (other): 61° high on 2 June
+      3. Centaurus A (galaxy): 81° high on 11 June
+
+      """,
+  }
+}
+
+test "seasons run over the new year and the end of February" with scenarios {
+  list = """
+    name,kind,ra,dec
+    Old year,other,7.71,7.5
+    New year,other,7.78,50
+    Grazing,other,12,-40
+    Winter,other,11.59,-39.75
+    Spring,other,11.66,72.5
+    """
+  options = "--latitude 50 --longitude 0 --zone +0 --stars stars --hour 1"
+  expect run_with_targets(options, list) == CommandResult {
+    stdout: """
+      Plotted 2 stars and 0 figures. Left out: 1 never rising, 0 thinned.
+      1. Old year (other): 48° high on 31 December
+      2. New year (other): 90° high on 1 January
+      Grazing (other): never rises
+      3. Winter (other): 0° high on 28 February
+      4. Spring (other): 68° high on 1 March
+
+      """,
+  }
+}
+
+test "targets don't count toward a patch, and aren't thinned" with scenarios {
+  list = """
+    name,kind,ra,dec
+    M45,cluster,3.79,24.1
+    M45,nebula,3.79,24.1
+    NGC 188,cluster,0.79,85.25
+    """
+  stars = """
+    name,ra,dec,mag
+    Alcyone,3.79,24.1,2.9
+    Atlas,3.82,24.05,3.6
+    Electra,3.75,24.11,3.7
+    """
+  options = "--latitude 51.45 --longitude -2.59 --zone +0 --stars stars --per-patch 2"
+  expect run_with_targets(options, list, stars) == CommandResult {
+    stdout: """
+      Plotted 2 stars and 0 figures. Left out: 0 never rising, 1 thinned.
+      1. M45 (cluster): 63° high on 4 January
+      2. M45 (nebula): 63° high on 4 January
+      3. NGC 188 (cluster): 56° high on 19 November
+
+      """,
+  }
+}
+
+test "targets go with an invented sky" with scenarios {
+  list = """
+    name,kind,ra,dec
+    The Smudge,galaxy,14.17,-10
+    """
+  options = "--latitude 28.61 --longitude 77.21 --zone +5:30 --invent 7 --hour 0"
+  expect run_with_targets(options, list) == CommandResult {
+    stdout: """
+      Plotted 1,078 stars and 43 figures. Left out: 68 never rising, 1,439 thinned.
+      1. The Smudge (galaxy): 51° high on 29 April
+
+      """,
+  }
+}
+
+test "a mistake in a target is reported, even if it never rises" with scenarios {
+  list = "name,kind,ra,dec\nM42,nebula,5.59,-5.4\nFar south,comet,3,-80\n"
+  expect run_with_targets("{oslo} --stars stars", list)
+    == refusal(1, "targets: line 3: kind has to be galaxy, cluster, nebula, double or other")
+}
+
+test "targets that never rise count toward the 120" with scenarios {
+  rows = List.filled_by(121, at => "T{at + 1},other,{(at + 1) % 24},{at - 59}\n")
+  expect run_with_targets("{oslo} --stars stars", "name,kind,ra,dec\n{rows.join("")}")
+    == refusal(1, "targets: line 122: a wheel has 120 targets at most")
+}
+
+test "--hour is a whole hour, and needs a list of targets that can be read" with scenarios {
+  with_tool(() => {
+    expect run_command("{oslo} --stars stars --hour 21 --out o")
+      == refusal(2, "--hour needs --targets")
+    expect run_command("{oslo} --stars stars --targets none --out o")
+      == refusal(2, "none: no such file or folder")
+    for hour in ["24", "-1", "20.5", "21:00", "nine"] {
+      result = run_command("{oslo} --stars stars --targets targets --hour {hour} --out o")
+      expect result.exit_code == 2 and result.stderr.contains("--hour")
+    }
+
+    expect read_file("o/stars.svg") is none
+    expect run_command("{oslo} --stars stars --targets targets --hour 23 --out o").exit_code == 0
   })
 }
