@@ -72,7 +72,8 @@ fn run(options: Options) {
     protect_list(list, options.out.path())
   }
 
-  save_discs(options.out.path(), star_disc.svg(plotted, view), cover.svg(town)) catch e {
+  risen = entries.filter_map(entry => entry)
+  save_discs(options.out.path(), star_disc.svg(plotted, view, risen), cover.svg(town)) catch e {
     fail Failure.not_saved("the discs weren't saved: {e}")
   }
 

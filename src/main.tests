@@ -392,3 +392,25 @@ test "--hour is a whole hour, and needs a list of targets that can be read" with
     expect run_command("{oslo} --stars stars --targets targets --hour 23 --out o").exit_code == 0
   })
 }
+
+test "a target's mark is where a star in its place would be, and moves no star" with scenarios {
+  town = each(oslo, sydney)
+  with_tool(() => {
+    scenarios.write_file(
+      "pair",
+      "name,ra,dec,mag,kind\nA,3,10,1,galaxy\nB,3.1,11,2,other\nC,9,-5,3,double",
+    )
+    expect run_command("{town} --stars pair --out all").exit_code == 0
+    expect run_command("{town} --stars pair --per-patch 1 --out plain").exit_code == 0
+    expect run_command("{town} --stars pair --per-patch 1 --targets pair --out o").exit_code == 0
+
+    printed = printout.read(saved("o/stars.svg"))
+    expect printed.layer("stars") == printout.read(saved("plain/stars.svg")).layer("stars")
+    expect printed.layer("stars").size == 2 and saved("o/cover.svg") == saved("plain/cover.svg")
+    expect printed.layer("targets").map(mark => mark.words) == ["A", "B", "C"]
+    for at, dot in printout.read(saved("all/stars.svg")).layer("stars") {
+      mark = printed.layer("targets")[at]
+      expect mark.middle().distance_to(dot.middle()) < 0.002 and mark.style.fill == "none"
+    }
+  })
+}

@@ -127,10 +127,14 @@ pub fn Mark.lines(self) -> List<List<Point>> {
   @outlines.filter_map(outline => if outline is :line(points) { points } else { none })
 }
 
-// Returns the middle of a dot or of some writing.
+// Returns the middle of a dot, of a target's mark or of some writing.
 pub fn Mark.middle(self) -> Point {
   match @outlines {
     [:circle(center, _)] => center
+    [:line(corners)] => Point {
+      x: corners.map(corner => corner.x).sum() / F64(corners.size),
+      y: corners.map(corner => corner.y).sum() / F64(corners.size),
+    }
     [:writing(middle, _, _)] => middle
     else => panic("{@layer} has no middle")
   }

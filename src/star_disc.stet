@@ -5,14 +5,19 @@ import ./calendar { Day, Month }
 import ./chart { Chart }
 import ./dials { degrees_per_day }
 import ./labels { Label }
+import ./marks
 import ./projection { Projection, sky_radius }
 import ./sheet { cover_radius, cream, gold, navy, number, star_disc_radius }
+import ./targets { Entry }
 
 // From the inside out, the rim has the days' divisions, their numbers and the months.
 const division_end = cover_radius + 2.6
 const month_start = star_disc_radius - 5.2
 
-pub fn svg(plotted: Chart, view: Projection) -> Text {
+// This shows on the sky, and also on a white star that a mark lies over.
+const target_green = "#4cc98a"
+
+pub fn svg(plotted: Chart, view: Projection, entries: [Entry] = []) -> Text {
   days = calendar.rim_days()
   disc: List<Html> = [
     "<circle r='{star_disc_radius}' fill='{cream}'/>\n",
@@ -21,6 +26,7 @@ pub fn svg(plotted: Chart, view: Projection) -> Text {
     grid(view),
     figures(plotted.drawings),
     stars(plotted.dots),
+    marks.group(entries.map(entry => (entry, entry.point)), target_green),
     names(labels.place(plotted)),
     divisions(days, view),
     months(days, view),

@@ -6,16 +6,31 @@ import ./invented
 import ./plane { Point }
 import ./printout { Mark, Printout }
 import ./projection { Latitude, Projection }
+import ./sky { Position, Target, TargetKind }
 import ./star_disc
+import ./targets { Entry, Meeting }
 
 const latitudes: [F64] = [-90.0, -33.87, 0.0, 51.5]
+
+const meeting = Meeting { hour: 21, longitude: 10.0, offset: Offset { minutes: 60 } }
+
+// Returns a heap of targets that rises at each of the latitudes.
+fn entries(view: Projection) -> List<Entry> {
+  listed = List.filled_by(15, at => Target {
+    name: "T{at}",
+    kind: TargetKind.all[at % 5],
+    position: Position { right_ascension: 180.0 + F64(at), declination: -10.0 - F64(at % 4) },
+  })
+
+  targets.enter(listed, view, meeting).filter_map(entry => entry)
+}
 
 // Returns the star disc and the cover.
 fn sheets(latitude: Latitude) -> (Printout, Printout) {
   view = Projection { latitude }
   settings = Clocks { standard: Offset { minutes: 60 }, summer: Offset { minutes: 120 } }
   (
-    printout.read(star_disc.svg(chart.plot(invented.invent(7), view, 1), view)),
+    printout.read(star_disc.svg(chart.plot(invented.invent(7), view, 1), view, entries(view))),
     printout.read(cover.svg(Town { name: "Elm", latitude, longitude: 10.0, clocks: settings })),
   )
 }
@@ -109,13 +124,16 @@ test "stars, lines and writing stand out from their ground, and aren't painted o
   for at, mark in sheet.marks {
     if mark.layer == "stars" or mark.outlines is [:writing(_, _, _)] {
       expect shows_at(sheet, at, mark.style.fill, mark.middle())
-    } else if ["figures", "ticks", "month-borders", "days"].has(mark.layer) {
+    } else if ["figures", "targets", "ticks", "month-borders", "days"].has(mark.layer) {
       expect 0.1 <= mark.style.stroke_width <= 0.5
       for line in mark.lines() { expect shows_at(sheet, at, mark.style.stroke, line[0]) }
     } else if ["window", "edge"].has(mark.layer) {
       // The instructions say to cut along the red lines.
       expect mark.style.stroke == "#d22" and mark.style.stroke_width >= 0.1
     }
+
+    // A double star's mark lies on that star's dot.
+    if mark.layer == "targets" { expect lightness(mark.style.stroke) < 0.65 }
 
     // A line that's filled would blot out the stars beside it.
     if mark.layer == "figures" { expect mark.style.fill == "none" }
