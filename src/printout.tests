@@ -1,6 +1,6 @@
 // Reads a sheet's SVG back as the marks that a printer would make, for other tests to measure.
 //
-// It knows only the SVG that the discs use, and panics at any other. So a new attribute that moves
+// It knows only the SVG that the sheets use, and panics at any other. So a new attribute that moves
 // or hides something can't get past the tests.
 import html
 import ./plane { Point }
@@ -18,6 +18,7 @@ pub data Style {
   stroke: Text = "none",
   stroke_width: F64 = 1.0,
   is_even_odd: Bool = false,
+  is_flush_left: Bool = false,  // The writing starts at its `middle`, in place of being centered.
 }
 
 // `page` has the root's attributes. A later mark is printed over an earlier one.
@@ -63,6 +64,7 @@ fn mark_of(tag: html.Tag, group: html.Tag?) -> Mark {
       "stroke" => style.stroke = value
       "stroke-width" => style.stroke_width = number(value)
       "fill-rule" => style.is_even_odd = value == "evenodd"
+      "text-anchor" if value == "start" => style.is_flush_left = true
       else => if not known_attributes.has(name) { panic("{name} isn't understood") }
     }
   }

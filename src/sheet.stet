@@ -1,4 +1,4 @@
-// The sheet of paper that each disc is drawn on, and the marks that both discs use.
+// The sheet of paper that each disc and the key are drawn on, and the marks that they share.
 
 import markup
 import ./plane { Point }
@@ -12,25 +12,33 @@ pub const navy = "#14224a"
 pub const gold = "#e3b95c"
 pub const cream = "#fbf5e4"
 
-// Both discs go through here, which gives them one center and one scale. The sheet fits on A4 and
-// on US Letter. The steps are printed below the disc.
+// Both discs go through here, which gives them one center. The steps are printed below the disc.
 pub fn svg(title: Str, disc: [Html], steps: [Text]) -> Text {
   var footer = List<Html>()
   for at, step in steps {
     footer.push(text_at(Point { x: 0.0, y: 109.0 + 5.0 * F64(at) }, 3.2, step))
   }
 
-  page: Html = """
-    <svg xmlns="http://www.w3.org/2000/svg" width="194mm" height="224mm" viewBox="-97 -97 194 224"
-      font-family="Georgia, 'Liberation Serif', serif" text-anchor="middle">
-    <title>{title}</title>
+  body: Html = """
     {disc}<circle id="pin" r="0.8" fill="white" stroke="#d22" stroke-width="0.2"/>
     <g fill="#333">
     {text_at(Point { x: 0.0, y: 103.0 }, 4.0, title)}{footer}</g>
-    </svg>
 
     """
-  page.xml()
+  page(title, body)
+}
+
+// All three sheets go through here, which gives them one size and one scale. A sheet fits on A4 and
+// on US Letter.
+pub fn page(title: Str, body: Html) -> Text {
+  document: Html = """
+    <svg xmlns="http://www.w3.org/2000/svg" width="194mm" height="224mm" viewBox="-97 -97 194 224"
+      font-family="Georgia, 'Liberation Serif', serif" text-anchor="middle">
+    <title>{title}</title>
+    {body}</svg>
+
+    """
+  document.xml()
 }
 
 // Returns a length or an angle as it's written in the file.

@@ -3,6 +3,7 @@ import ./chart
 import ./clocks { Clocks, Offset }
 import ./cover { Town }
 import ./invented
+import ./key
 import ./plane { Point }
 import ./printout { Mark, Printout }
 import ./projection { Latitude, Projection }
@@ -54,6 +55,16 @@ test "both sheets are in millimeters, fit on A4 and US Letter, and have the disc
     expect radius_of(sheet.only("pin")) < 1.0
     expect radius_of(sheet.only("edge")) < min(min(-left, left + width), min(-top, top + height))
   }
+}
+
+test "the key is the same size as the discs' sheets" {
+  expect printout.read(key.svg("Elm", meeting, [])).page == sheets(51.5).0.page
+}
+
+// Only the key's writing is set this way, and other tests take a disc's to be centered.
+test "no writing on a disc is flush left" {
+  (lower, upper) = sheets(51.5)
+  expect not (lower.marks + upper.marks).any(mark => mark.style.is_flush_left)
 }
 
 test "the cover's ticks touch the days, and the cover hides none of the dates" {
