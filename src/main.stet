@@ -1,6 +1,7 @@
 // star-wheel --latitude DEG --longitude DEG --zone ZONE (--stars FILE | --invent SEED) --out DIR
 //
 // Writes the two discs of a rotating star chart, as DIR/stars.svg and DIR/cover.svg.
+// With --targets, it also writes their key, as DIR/key.svg.
 
 import cli
 import io
@@ -11,6 +12,7 @@ import ./cover { Town }
 import ./dials
 import ./figure_list
 import ./invented
+import ./key
 import ./projection { Projection }
 import ./sky { Sky, Target }
 import ./star_disc
@@ -31,7 +33,7 @@ data Options {
   per_patch: thinning.Limit = 6,  // how many stars an 8 mm square holds before it's thinned
   targets: cli.File?,  // a CSV list of things to see, with name, kind, ra and dec
   hour: targets.Hour?,  // when you meet to see the targets, in standard time (default: 21)
-  out: cli.File,  // the folder for stars.svg and cover.svg
+  out: cli.File,  // the folder for stars.svg, cover.svg and key.svg
 }
 
 Options is cli.Cli {
@@ -45,6 +47,12 @@ Options is cli.Cli {
 }
 
 const default_hour: targets.Hour = 21
+
+table Sheet | threat: LogLine {
+  stars     | "a disc would be saved over it"
+  cover     | "a disc would be saved over it"
+  key       | "it would be taken for an old key"
+}
 
 type Failure = bad_list(LogLine) | bad_option(LogLine) | not_saved(LogLine)
 
@@ -73,7 +81,13 @@ fn run(options: Options) {
   }
 
   risen = entries.filter_map(entry => entry)
-  save_discs(options.out.path(), star_disc.svg(plotted, view, risen), cover.svg(town)) catch e {
+  key_sheet: Text? = if options.targets is none { none } else { key.svg(town.name, meeting, risen) }
+  save_sheets(
+    options.out.path(),
+    star_disc.svg(plotted, view, risen),
+    key_sheet,
+    cover.svg(town),
+  ) catch e {
     fail Failure.not_saved("the discs weren't saved: {e}")
   }
 
@@ -149,42 +163,55 @@ fn as_text(contents: [u8]) -> Str {
   }
 }
 
+// A run with no key still removes the old one, so the key's place is never safe for a list.
 fn protect_list(list: cli.File?, folder: Path) {
   file = list else return
-  for name in ["stars.svg", "cover.svg"] {
-    is_in_the_way = io.is_same_file(file.path(), "{folder}/{name}") catch e {
+  for sheet in Sheet.all {
+    is_in_the_way = io.is_same_file(file.path(), sheet.path(folder)) catch e {
       fail Failure.not_saved("the discs weren't saved: {e}")
     }
 
-    if is_in_the_way {
-      fail Failure.bad_option("{file}: a disc would be saved over it")
-    }
+    if is_in_the_way { fail Failure.bad_option("{file}: {sheet.threat}") }
   }
 }
 
-// Both discs are written as drafts first, so a full disk leaves the old wheel whole. Then the old
-// cover goes first and the new one comes last, so a run that's cut short can't leave discs from two
-// different wheels. The lock does the same for two runs at once.
-fn save_discs(folder: Path, stars: Str, cover_disc: Str) {
+// The sheets are written as drafts first, so a full disk leaves the old wheel whole. Then the old
+// cover and key go first and the new cover comes last, so a run that's cut short can't leave sheets
+// from two different wheels. The lock does the same for two runs at once.
+fn save_sheets(folder: Path, stars: Str, key_sheet: Text?, cover_disc: Str) {
+  var sheets: List<(Sheet, Str)> = [(:stars, stars)]
+  if key_sheet is some(contents) { sheets.push((:key, contents)) }
+  sheets.push((:cover, cover_disc))
+
   io.make_folders(folder)
   _lock = io.lock("{folder}/")
-  stars_draft = write_draft(folder, "stars.svg", stars)
-  cover_draft = write_draft(folder, "cover.svg", cover_disc) catch e {
-    io.remove(stars_draft)
-    fail e
+  refuse_unless_file(Sheet.key.path(folder))
+  remove_drafts(folder)  // A run that was cut short may have left some.
+  for (sheet, contents) in sheets {
+    io.stage(sheet.path(folder), contents, at: sheet.draft(folder)) catch e {
+      remove_drafts(folder)
+      fail e
+    }
   }
 
-  io.remove("{folder}/cover.svg")
-  io.rename(stars_draft, "{folder}/stars.svg")
-  io.rename(cover_draft, "{folder}/cover.svg")
+  io.remove(Sheet.cover.path(folder))
+  io.remove(Sheet.key.path(folder))
+  for (sheet, _) in sheets { io.rename(sheet.draft(folder), sheet.path(folder)) }
 }
 
-fn write_draft(folder: Path, name: Str, contents: Str) -> Path {
-  draft: Path = "{folder}/.{name}.draft"
-  io.remove(draft)  // A run that was cut short may have left one.
-  io.stage("{folder}/{name}", contents, at: draft)
-  draft
+// Drafting a sheet refuses a link or a folder in its place, but a key may be removed with no draft.
+fn refuse_unless_file(path: Path) {
+  found = io.stat_no_follow(path) else return
+  if found.kind != :file { fail io.error(path, :not_file) }
 }
+
+fn remove_drafts(folder: Path) {
+  for sheet in Sheet.all { io.remove(sheet.draft(folder)) }
+}
+
+fn Sheet.path(self, folder: Path) -> Path { "{folder}/{@name}.svg" }
+
+fn Sheet.draft(self, folder: Path) -> Path { "{folder}/.{@name}.svg.draft" }
 
 fn summary(plotted: Chart) -> Text {
   stars = plotted.dots.size.with_noun("star", "stars")

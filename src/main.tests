@@ -12,11 +12,16 @@ const star_csv = """
   Canopus,6:24.0,-52:42,-0.74
   """
 
+const target_csv = "name,kind,ra,dec\nM42,nebula,5:35.3,-5:23"
+
+// A run has these options or not.
+const with_or_without: List<Text> = ["--targets targets", ""]
+
 fn with_tool(scene: fn()) {
   files: [(Str, [u8])] = [
     ("stars", star_csv),
     ("figures", "Rider: Alcor"),
-    ("targets", "name,kind,ra,dec\nM42,nebula,5:35.3,-5:23"),
+    ("targets", target_csv),
     ("bad", "ra,dec,mag\n1,95,3"),
   ]
   scenarios.run(main, autostart: false, files: files, scene)
@@ -174,13 +179,22 @@ test "a folder that can't be made is reported" with scenarios {
   })
 }
 
-test "a list is never replaced by a disc" with scenarios {
-  (option, contents) = each(("--stars", star_csv), ("--stars stars --figures", "Rider: Alcor"))
-  (name, folder) = (each("stars.svg", "cover.svg"), each("o", "./o/"))
+test "a list is never replaced by a sheet, or removed as an old key" with scenarios {
+  (option, contents) = each(
+    ("--stars", star_csv),
+    ("--stars stars --figures", "Rider: Alcor"),
+    ("--stars stars --targets", target_csv),
+  )
+  (name, reason) = each(
+    ("stars.svg", "a disc would be saved over it"),
+    ("cover.svg", "a disc would be saved over it"),
+    ("key.svg", "it would be taken for an old key"),
+  )
+  folder = each("o", "./o/")
   with_tool(() => {
     scenarios.write_file("o/{name}", contents)
     expect run_command("{oslo} {option} o/{name} --out {folder}")
-      == refusal(2, "o/{name}: a disc would be saved over it")
+      == refusal(2, "o/{name}: {reason}")
     expect saved("o/{name}") == contents
   })
 }
@@ -206,15 +220,16 @@ fn files_in(folder: Str) -> Map<Text, List<u8>> {
 }
 
 test "with any amount of room, a run saves the new wheel or changes nothing" with scenarios {
+  (first, second) = (each(with_or_without), each(with_or_without))
   with_tool(() => {
-    expect run_command("{oslo} --stars stars --out o").exit_code == 0
-    expect run_command("{sydney} --stars stars --out new").exit_code == 0
+    expect run_command("{oslo} --stars stars {first} --out o").exit_code == 0
+    expect run_command("{sydney} --stars stars {second} --out new").exit_code == 0
     (before, wanted) = (files_in("o"), files_in("new"))
-    needed = wanted["stars.svg"].size + wanted["cover.svg"].size
+    needed = wanted.values().sum(contents => contents.size)
     room = needed * each(0..=20) / 16
     scenarios.main_host().edit_disk(disk => { disk.free_bytes = room })
 
-    exit_code = run_command("{sydney} --stars stars --out o").exit_code
+    exit_code = run_command("{sydney} --stars stars {second} --out o").exit_code
     expect exit_code == 0 or (exit_code == 3 and room < needed)
     expect files_in("o") == if exit_code == 0 { wanted } else { before }
   })
@@ -231,6 +246,60 @@ test "a run that's cut short never leaves discs from two wheels" with scenarios 
     // The next run isn't stopped by a draft that was left, and clears it away.
     expect run_command("{sydney} --stars stars --out o").exit_code == 0
     expect files_in("o").keys().sorted() == ["cover.svg", "stars.svg"]
+  })
+}
+
+test "a run that's cut short never leaves a key beside another wheel, or a cover without its key"
+    with scenarios {
+  second = "{sydney} --stars stars --town Sydney {each(with_or_without)}"
+  with_tool(() => {
+    expect run_command("{oslo} --stars stars --targets targets --out o").exit_code == 0
+    expect run_command("{second} --out new").exit_code == 0
+    (before, wanted) = (files_in("o"), files_in("new"))
+    simulate(() => { _ = run_command("{second} --out o") })
+
+    var left = files_in("o")
+    left.retain((name, _) => not name.ends_with(".draft"))
+    expect [before, wanted].any(wheel => {
+      left.all((name, contents) => wheel.get(name) == contents)
+        and (left == wheel or not left.has("cover.svg"))
+    })
+
+    expect run_command("{sydney} --stars stars --out o").exit_code == 0
+    expect files_in("o").keys().sorted() == ["cover.svg", "stars.svg"]
+  })
+}
+
+test "two runs at once leave a key only if it's for the discs" with scenarios {
+  second = "{sydney} --stars stars {each(with_or_without)} --out o"
+  with_tool(() => check_concurrent("{oslo} --stars stars --targets targets --out o", second))
+}
+
+test "the key is saved with targets, and removed without them" with scenarios {
+  with_tool(() => {
+    expect run_command(
+      "{oslo} --stars stars --targets targets --town Oslo --hour 22 --out o"
+    ).stdout.ends_with("\n1. M42 (nebula): 25° high on 18 January\n")
+    printed = printout.read(saved("o/key.svg"))
+    expect printed.layer("entries").map(text => text.words)
+      == ["1", "M42", "nebula", "25°", "18 January"]
+    expect printed.layer("title")[0].words == "Oslo"
+    expect printed.layer("title")[1].words.contains(" 22:00 UTC+1,")
+
+    // A run that's refused changes nothing.
+    expect run_command("{oslo} --stars bad --out o").exit_code == 1 and files_in("o").has("key.svg")
+    expect run_command("{oslo} --stars stars --out o").exit_code == 0
+    expect files_in("o").keys().sorted() == ["cover.svg", "stars.svg"]
+  })
+}
+
+test "a folder in the key's place stops a run before it changes anything" with scenarios {
+  second = "{sydney} --stars stars {each(with_or_without)} --out o"
+  with_tool(() => {
+    expect run_command("{oslo} --stars stars --out o").exit_code == 0
+    scenarios.write_file("o/key.svg/notes", "mine")
+    before = files_in("o")
+    expect run_command(second).exit_code == 3 and files_in("o") == before
   })
 }
 
