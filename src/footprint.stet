@@ -43,9 +43,15 @@ pub fn Footprint.core(self) -> Footprint {
 }
 
 // Returns 0 for a point inside.
-pub fn Footprint.distance_to(self, point: Point) -> F64 {
+pub fn Footprint.distance_to(self, point: Point) -> F64 { @gap_to(point).radius() }
+
+pub fn Footprint.is_within(self, reach: F64, point: Point) -> Bool {
+  @gap_to(point).is_within(reach, plane.center)
+}
+
+fn Footprint.gap_to(self, point: Point) -> Point {
   Point { x, y } = @offset(point)
-  max(x.abs() - @half_width, 0.0).hypot(max(y.abs() - @half_height, 0.0))
+  Point { x: max(x.abs() - @half_width, 0.0), y: max(y.abs() - @half_height, 0.0) }
 }
 
 // Returns where a line from the middle to a point outside crosses the border.

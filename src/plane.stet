@@ -6,6 +6,12 @@ pub const center = Point { x: 0.0, y: 0.0 }
 
 pub fn Point.distance_to(self, other: Point) -> F64 { (@x - other.x).hypot(@y - other.y) }
 
+// This takes no square root, since it may be asked of every star on the disc.
+pub fn Point.is_within(self, reach: F64, other: Point) -> Bool {
+  (x, y) = (@x - other.x, @y - other.y)
+  x * x + y * y <= reach * reach
+}
+
 pub fn Point.radius(self) -> F64 { @distance_to(center) }
 
 // Returns the degrees clockwise from straight down to this point, as SVG's rotate counts them.

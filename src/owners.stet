@@ -1,0 +1,91 @@
+// Decides whether a reader can tell what a piece of writing belongs to, with no line to show it.
+
+import ./chart { Drawing }
+import ./footprint { Footprint }
+import ./plane { Point }
+
+// A dot, a mark, or a point of a figure.
+pub data Spot { point: Point, radius: F64 = 0.0 }
+
+// Of all the spots that a kind of writing could be taken for, those from `first` up to `end` are
+// the owner's, and the others are its rivals. A line from the writing goes to the anchor.
+pub data Owner { first: Int, end: Int, anchor: Spot }
+
+// A rival has to be this many millimeters farther than the owner. A reader couldn't judge less, and
+// a figure's line may pass this much nearer than any of its points.
+const margin = plane.longest_step / 2.0
+
+// Writing that's farther than this from its owner seems to belong to nothing.
+const widest_gap = 3.0
+
+pub fn single(spots: [Spot], at: Int) -> Owner {
+  Owner { first: at, end: at + 1, anchor: spots[at] }
+}
+
+// Returns the points of all the figures, and the owner that each figure is among them.
+pub fn of_figures(drawings: [Drawing]) -> (List<Spot>, List<Owner>) {
+  var figures_by_square = Map<(Int, Int), List<Int>>()
+  for at, drawing in drawings {
+    for point in points_of(drawing) {
+      edit figures = figures_by_square.get_or_insert(point.square(1.0), [])
+      if figures.last() != at { figures.push(at) }
+    }
+  }
+
+  var spots = List<Spot>(), figures = List<Owner>()
+  for at, drawing in drawings {
+    // A name goes near its figure's middle, but its line shouldn't end on another figure too. One
+    // that's bent around the edge has its average far from any star, so the anchor is a drawn
+    // point.
+    points = points_of(drawing)
+    average = Point {
+      x: points.map(point => point.x).sum() / F64(points.size),
+      y: points.map(point => point.y).sum() / F64(points.size),
+    }
+
+    anchor = points.min_by(
+      point => (is_shared(point, at, figures_by_square), point.distance_to(average))
+    ) else panic("a drawing has a star")
+    figures.push(Owner {
+      first: spots.size,
+      end: spots.size + points.size,
+      anchor: Spot { point: anchor },
+    })
+
+    spots.append(points.map(point => Spot { point }))
+  }
+
+  (spots, figures)
+}
+
+fn points_of(drawing: Drawing) -> List<Point> { drawing.stars + drawing.curves.join([]) }
+
+fn is_shared(point: Point, figure: Int, figures_by_square: Map<(Int, Int), List<Int>>) -> Bool {
+  (column, row) = point.square(1.0)
+  [column - 1, column, column + 1].any(x => [row - 1, row, row + 1].any(y => {
+    figures_by_square.get((x, y)) is some(figures) and figures.any(other => other != figure)
+  }))
+}
+
+// Whether the owner is close to the writing, and plainly nearer than any rival. A reader may judge
+// that from the writing's middle or from its nearest letter, so it has to hold for both.
+pub fn Owner.is_plain(self, writing: Footprint, spots: [Spot]) -> Bool {
+  (own, core) = (spots[@first..@end], writing.core())
+  to_middle =
+    own.map(spot => spot.point.distance_to(writing.middle)).min() else panic("it has a spot")
+  to_letters = own.map(spot => core.distance_to(spot.point)).min() else panic("it has a spot")
+  if to_letters > @anchor.radius + widest_gap { return false }
+
+  for at, rival in spots {
+    if @first <= at < @end { continue }
+
+    // A large rival's rim may be nearer than the owner's, though its center is farther.
+    lead = margin + max(rival.radius - @anchor.radius, 0.0)
+    if rival.point.is_within(to_middle + lead, writing.middle)
+        or writing.is_within(to_letters + lead, rival.point) {
+      return false
+    }
+  }
+
+  true
+}
