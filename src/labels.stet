@@ -1,146 +1,180 @@
 // Finds room on the star disc for the names of figures and bright stars.
 
 import unicode
-import ./chart { Chart, Dot, Drawing }
+import ./chart { Chart }
+import ./footprint { Footprint }
+import ./ink { Ink, InkMap }
+import ./lettering
+import ./owners { Owner, Spot }
 import ./plane { Point }
 import ./projection { sky_radius }
 import ./sky { Magnitude }
-import ./window
 
-// Text that's centered on the point, and upright when it's below the pole.
-pub data Label { words: Text, kind: Kind, point: Point }
+// The words are centered on their footprint. The leader is a thin line from them to their owner.
+pub data Label { words: Text, kind: Kind, size: F64, area: Footprint, leader: Leader? }
 
-// Sizes are in millimeters. A letter's width is a generous average, since the font isn't known.
-pub table Kind | size: F64 | letter_width: F64 {
-  figure       | 2.5       | 1.35
-  star         | 1.9       | 1.0
+pub data Leader { from: Point, to: Point }
+
+// Sizes are in millimeters.
+pub table Kind | size: F64 {
+  figure       | 2.5
+  star         | 1.9
 }
 
 const faintest_named: Magnitude = 2000
 
-// A label may cross a fainter star than this, or a line, if there's no better place.
+// A name can't be taken for that of a fainter star than this, so it may lie near or across one.
 const faintest_avoided: Magnitude = 4000
 
-// The disc is divided into cells of this many millimeters, to note what's drawn where.
-const cell_size = 0.5
+// This many of the brightest names are always printed, unless they have more letters than this.
+const names_promised = 20
+const most_letters = 20
 
-type Cell = (Int, Int)
-type Room { taken: Set<Cell> = Set(), cluttered: Set<Cell> = Set() }
+// How far a label may go from its owner, in millimeters, and the most that its place may cost.
+table Effort | reach: F64       | budget: F64 {
+  modest     | 18.0             | Ink.bright.covering
+  utmost     | 2.0 * sky_radius | Ink.writing.covering
+}
 
-// Figures choose first, and then stars from the brightest down. A name with no room is left off.
+// In millimeters. A shorter leader couldn't be seen, and pieces of writing any closer would merge.
+const shortest_leader = 1.0
+const word_gap = 0.4
+
+// A label would move this many millimeters to do without a leader.
+const leader_cost = 3.0
+
+data Request { words: Text, kind: Kind, owner: Owner }
+
+type Room { ink: InkMap, labels: List<Label> = [] }
+
+// The names that are promised choose first. Then figures and the other stars take what room is
+// left.
 pub fn place(plotted: Chart) -> List<Label> {
-  var room = Room {}, labels = List<Label>()
-  for drawing in plotted.drawings {
-    for point in drawing.curves.join([]) { room.cluttered.extend(cells_around(point, 0.3)) }
+  bright = plotted.dots.filter(dot => dot.magnitude <= faintest_avoided)
+  spots = bright.map(dot => Spot { point: dot.point, radius: dot.radius() })
+  (figure_spots, figures) = owners.of_figures(plotted.drawings)
+
+  var room = Room { ink: InkMap() }, promised = List<Request>(), optional = List<Request>()
+  for spot in figure_spots { room.ink.add_dot(spot.point, 0.3, :faint) }
+  for dot in plotted.dots {
+    room.ink.add_dot(
+      dot.point,
+      dot.radius(),
+      if dot.magnitude <= faintest_avoided { :bright } else { :faint },
+    )
   }
 
-  for dot in plotted.dots {
-    cells = cells_around(dot.point, dot.radius())
-    if dot.magnitude <= faintest_avoided {
-      room.taken.extend(cells)
+  for at, dot in bright {
+    if dot.name.is_empty() or dot.magnitude > faintest_named { continue }
+    request = Request { words: dot.name, kind: :star, owner: owners.single(spots, at) }
+    if promised.size + optional.size < names_promised and letters_in(dot.name) <= most_letters {
+      room.ink.add_dot(dot.point, dot.radius(), :owner)
+      promised.push(request)
     } else {
-      room.cluttered.extend(cells)
+      optional.push(request)
     }
   }
 
-  for drawing in plotted.drawings {
-    if room.take_best(figure_choices(drawing)) is some(label) { labels.push(label) }
+  for request in promised { room.insist(request, spots) }
+  for at, drawing in plotted.drawings {
+    room.offer(Request { words: drawing.name, kind: :figure, owner: figures[at] }, figure_spots)
   }
 
-  for dot in plotted.dots {
-    if dot.name.is_empty() or dot.magnitude > faintest_named { continue }
-    if room.take_best(star_choices(dot)) is some(label) { labels.push(label) }
-  }
-
-  labels
+  for request in optional { room.offer(request, spots) }
+  room.labels
 }
 
-// Takes a choice that's free. They come best first, and a later one has to be less cluttered to
-// win.
-fn Room.take_best(edit self, choices: [Label]) -> Label? {
-  free = choices.filter(label => {
-    label.fits_in_sky()
-      and not @taken.has(cell_at(label.point))  // On a full disc, this is the quick way out.
-      and not label.cells().any(cell => @taken.has(cell))
-  })
+fn letters_in(name: Str) -> Int {
+  unicode.nfc(name).char_list().count(letter => unicode.is_letter(letter))
+}
 
-  costs = List.filled_by(free.size, at => at + free[at].cells().count(cell => @cluttered.has(cell)))
-  best = free[try costs.find_min_by(cost => cost)]
-  @taken.extend(best.cells())
+fn Room.offer(edit self, request: Request, spots: [Spot]) {
+  if @find(request, request.kind.size, spots, :modest) is some(label) { @add(label) }
+}
+
+// Words that fit nowhere in the sky are set smaller until they do.
+fn Room.insist(edit self, request: Request, spots: [Spot]) {
+  var size = request.kind.size
+  loop {
+    if @find(request, size, spots, :utmost) is some(label) { return @add(label) }
+    size *= 0.8
+  }
+}
+
+fn Room.add(edit self, take label: Label) {
+  @ink.add_writing(label.area)
+  if label.leader is some(leader) { @ink.add_leader(leader.from, leader.to) }
+  @labels.push(label)
+}
+
+// Tries ever wider rings around the owner, and returns the place that costs least. Each ring starts
+// on the side away from the pole, so of equal places, the one below the owner wins.
+fn Room.find(self, request: Request, size: F64, spots: [Spot], effort: Effort) -> Label? {
+  (width, height) = (lettering.width(request.words, size) + word_gap, lettering.height(size))
+  anchor = request.owner.anchor
+  outward = anchor.point.turn().to_radians()
+  (sine, cosine) = (outward.sin(), outward.cos())
+
+  var best: Label? = none, lowest = effort.budget
+  for (distance, offset) in rings {
+    if distance > effort.reach or distance >= lowest { break }
+    middle = Point {
+      x: anchor.point.x + offset.x * cosine - offset.y * sine,
+      y: anchor.point.y + offset.x * sine + offset.y * cosine,
+    }
+
+    // On a full disc, this is the quick way out.
+    if not middle.is_within(sky_radius, plane.center)
+        or distance + @ink.at(middle).covering >= lowest {
+      continue
+    }
+
+    area = footprint.at(middle, width, height) else continue
+    if area.is_within(anchor.radius + 0.1, anchor.point) { continue }
+    var cost = distance + (@ink.cost_of_covering(area, lowest - distance) else continue)
+    var leader: Leader? = none
+    if not request.owner.is_plain(area, spots) {
+      (line, line_cost) = @leader_to(anchor, area) else continue
+      leader = line
+      cost += line_cost
+    }
+
+    if cost < lowest and not @labels.any(other => other.area.overlaps(area)) {
+      best = Label { words: request.words, kind: request.kind, size, area, leader }
+      lowest = cost
+    }
+  }
+
   best
 }
 
-// A figure's name goes near its middle. One that's bent around the edge has its average far from
-// any star, so this starts from the nearest part that's drawn.
-fn figure_choices(drawing: Drawing) -> List<Label> {
-  points = drawing.stars + drawing.curves.join([])
-  count = F64(points.size)
-  average = Point {
-    x: points.map(point => point.x).sum() / count,
-    y: points.map(point => point.y).sum() / count,
+// Returns a leader and its cost, or none if a reader couldn't see that it joins the two. It runs to
+// the owner's very center, which tells apart dots or marks that overlap.
+fn Room.leader_to(self, anchor: Spot, area: Footprint) -> (Leader, F64)? {
+  from = area.exit_toward(anchor.point)
+  if from.is_within(anchor.radius + shortest_leader, anchor.point)
+      or not area.core().is_within(0.01, from) {
+    return none
   }
 
-  anchor = points.min_by(point => point.distance_to(average)) else panic("a drawing has a star")
-  [0.2, 1.0, 2.0, 3.5, 5.0]
-    .flat_map(gap => beside(anchor, gap, drawing.name, :figure))
-    .sorted_by(label => label.point.distance_to(average))
+  rim = anchor.point.toward(from, anchor.radius + 0.4)
+  (Leader { from, to: anchor.point }, leader_cost + @ink.cost_of_crossing(from, rim))
 }
 
-fn star_choices(dot: Dot) -> List<Label> {
-  [0.9, 1.4].flat_map(gap => beside(dot.point, dot.radius() + gap, dot.name, :star))
-}
+// Each place that a label may have, nearest first, as its distance and offset from the owner.
+const rings: List<(F64, Point)> = make_rings()
 
-// Returns labels below, above and to each side of the anchor, and then at its corners.
-fn beside(anchor: Point, gap: F64, words: Str, kind: Kind) -> List<Label> {
-  (across, down) = (half_width(words, kind) + gap, kind.size / 2.0 + gap)
-  directions = [
-    (0.0, 1.0),
-    (0.0, -1.0),
-    (1.0, 0.0),
-    (-1.0, 0.0),
-    (0.7, 1.0),
-    (-0.7, 1.0),
-    (0.7, -1.0),
-    (-0.7, -1.0),
-  ]
-  directions.map(((x, y)) => Label { words, kind, point: shifted(anchor, x * across, y * down) })
-}
+fn make_rings() -> List<(F64, Point)> {
+  var places = List<(F64, Point)>(), distance = 1.4
+  while distance <= Effort.utmost.reach {
+    count = 4 * max((1.3 * distance).round().to_int() else panic("it's small"), 6)
+    for at in 0..count {
+      angle = (360.0 * F64(at) / F64(count)).to_radians()
+      places.push((distance, Point { x: distance * angle.sin(), y: distance * angle.cos() }))
+    }
 
-fn half_width(words: Str, kind: Kind) -> F64 {
-  F64(unicode.display_width(words)) * kind.letter_width / 2.0
-}
-
-// Moves a point as seen with the pole above it.
-fn shifted(point: Point, right: F64, down: F64) -> Point {
-  turn = point.turn().to_radians()
-  Point {
-    x: point.x + right * turn.cos() - down * turn.sin(),
-    y: point.y + right * turn.sin() + down * turn.cos(),
+    distance += (0.1 * distance).clamp(0.3, 2.0)
   }
-}
 
-// The cover's hub always hides the middle of the disc.
-fn Label.fits_in_sky(self) -> Bool {
-  (radius, half_height) = (@point.radius(), @kind.size / 2.0)
-  radius - half_height > window.hub_radius
-    and half_width(@words, @kind).hypot(radius + half_height) < sky_radius
+  places
 }
-
-fn Label.cells(self) -> List<Cell> {
-  downs = steps(@kind.size / 2.0)
-  steps(half_width(@words, @kind) + cell_size)
-    .flat_map(right => downs.map(down => cell_at(shifted(@point, right, down))))
-}
-
-fn cells_around(point: Point, radius: F64) -> List<Cell> {
-  offsets = steps(radius)
-  offsets.flat_map(x => offsets.map(y => cell_at(Point { x: point.x + x, y: point.y + y })))
-}
-
-// Returns numbers from -reach to reach, close enough that no cell falls between them at any slant.
-fn steps(reach: F64) -> List<F64> {
-  gaps = (2.0 * reach / (0.7 * cell_size)).ceil().to_int() else panic("it fits on the disc")
-  List.filled_by(gaps + 1, at => reach * (2.0 * F64(at) / F64(gaps) - 1.0))
-}
-
-fn cell_at(point: Point) -> Cell { point.square(cell_size) }

@@ -1,3 +1,6 @@
+import ./chart { Dot, Drawing }
+import ./window
+
 fn dot(name: Str, x: F64, y: F64, magnitude: Magnitude = 1000) -> Dot {
   Dot { star: 0, name, point: Point { x, y }, magnitude }
 }
@@ -10,25 +13,26 @@ test "figures and bright stars are named, near where they are" {
   lyra = Drawing { name: "Lyra", stars: [Point { x: 0.0, y: 30.0 }], curves: [] }
   labels =
     labels_for([dot("Vega", 0.0, 30.0), dot("", 20.0, 0.0), dot("Dim", 40.0, 0.0, 2001)], [lyra])
-  expect labels.map(label => label.words) == ["Lyra", "Vega"]
-  expect labels.all(label => label.point.distance_to(lyra.stars[0]) < 6.0)
+  expect labels.map(label => label.words) == ["Vega", "Lyra"]
+  expect labels.all(label => label.area.middle.distance_to(lyra.stars[0]) < 6.0)
 }
 
 test "a name moves aside for a star, and for the edge" {
-  expect labels_for([dot("Vega", 0.0, 30.0)])[0].point.y > 30.0
-  expect labels_for([dot("Vega", 0.0, 30.0), dot("", 0.0, 32.5, 3000)])[0].point.y < 30.0
-  expect labels_for([dot("Vega", 0.0, 69.0)])[0].point.y < 69.0
+  expect labels_for([dot("Vega", 0.0, 30.0)])[0].area.middle.y > 30.0
+  expect labels_for([dot("Vega", 0.0, 30.0), dot("", 0.0, 32.5, 3000)])[0].area.middle.y < 30.0
+  expect labels_for([dot("Vega", 0.0, 69.0)])[0].area.middle.y < 69.0
 }
 
 test "a star of magnitude 2 is named, and a name keeps out from under the hub" {
   [label] = labels_for([dot("Yildun", 0.0, 3.0, 2000)]) else panic("there's room below it")
-  expect label.point.radius() > window.hub_radius + 0.95
-  expect labels_for([dot("P", 0.0, 0.4)]) == []
+  expect label.area.middle.radius() > window.hub_radius + 0.95
+  [at_pole] = labels_for([dot("P", 0.0, each(0.0, 0.4))]) else panic("it's among the brightest")
+  expect at_pole.area.middle.radius() > window.hub_radius + 0.95
 }
 
 test "the brighter of two stars has first choice of a place for its name" {
   labels = labels_for([dot("Castor", 0.0, 30.0, 1000), dot("Pollux", 0.1, 30.0, 1100)])
-  expect labels.first_where(label => label.point.y > 31.0)?.words == "Castor"
+  expect labels.first_where(label => label.area.middle.y > 31.0)?.words == "Castor"
 }
 
 test "a name that's wider than the sky is left off" {
@@ -41,8 +45,32 @@ test "in a crowd, no name lies on another" (offsets: [(Offset, Offset); 12]) {
   labels = labels_for(offsets.map(((x, y)) => dot("Arcturus", F64(x), 50.0 + F64(y))))
   for at, label in labels {
     for other in labels[..at] {
-      (across, down) = (label.point.x - other.point.x, label.point.radius() - other.point.radius())
+      (across, down) = (
+        label.area.middle.x - other.area.middle.x,
+        label.area.middle.radius() - other.area.middle.radius(),
+      )
       expect across.abs() > 7.0 or down.abs() > 1.5
     }
   }
+}
+
+test "faint stars alone never keep a name off" {
+  haze =
+    List.filled_by(6400, at => dot("", F64(at % 80) / 2.0 - 20.0, F64(at / 80) / 2.0 + 15.0, 4001))
+  lyra = Drawing { name: "Lyra Major", stars: [Point { x: 0.0, y: 35.0 }], curves: [] }
+  [label] = labels_for(haze, [lyra]) else panic("it has one name")
+  expect label.leader is none
+}
+
+test "a promised name that's wider than the sky is set smaller" {
+  [label] = labels_for([dot("HD {"1".repeat(200)}", 0.0, 30.0)]) else panic("it has two letters")
+  expect label.size < 1.9
+}
+
+test "only the 20 brightest names go far to find room" {
+  crowd = List.filled_by(60, at => dot("Star {at}", 0.0, 30.0, at))
+  labels = labels_for(crowd)
+  expect labels[..20].map(label => label.words) == crowd[..20].map(star => star.name)
+  expect labels.size < 60
+    and labels[20..].all(label => label.area.middle.distance_to(crowd[0].point) < 18.1)
 }

@@ -11,8 +11,8 @@ pub data Spot { point: Point, radius: F64 = 0.0 }
 // the owner's, and the others are its rivals. A line from the writing goes to the anchor.
 pub data Owner { first: Int, end: Int, anchor: Spot }
 
-// A rival has to be this many millimeters farther than the owner. A reader couldn't judge less, and
-// a figure's line may pass this much nearer than any of its points.
+// A rival has to be a quarter farther than the owner, and at least this many millimeters. A reader
+// couldn't judge less, and a figure's line may pass this much nearer than any of its points.
 const margin = plane.longest_step / 2.0
 
 // Writing that's farther than this from its owner seems to belong to nothing.
@@ -80,7 +80,7 @@ pub fn Owner.is_plain(self, writing: Footprint, spots: [Spot]) -> Bool {
     if @first <= at < @end { continue }
 
     // A large rival's rim may be nearer than the owner's, though its center is farther.
-    lead = margin + max(rival.radius - @anchor.radius, 0.0)
+    lead = max(margin, to_middle / 4.0) + max(rival.radius - @anchor.radius, 0.0)
     if rival.point.is_within(to_middle + lead, writing.middle)
         or writing.is_within(to_letters + lead, rival.point) {
       return false

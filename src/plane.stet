@@ -12,6 +12,12 @@ pub fn Point.is_within(self, reach: F64, other: Point) -> Bool {
   x * x + y * y <= reach * reach
 }
 
+// Returns the point that's this far along the way to another.
+pub fn Point.toward(self, other: Point, distance: F64) -> Point {
+  share = distance / @distance_to(other)
+  Point { x: @x + share * (other.x - @x), y: @y + share * (other.y - @y) }
+}
+
 pub fn Point.radius(self) -> F64 { @distance_to(center) }
 
 // Returns the degrees clockwise from straight down to this point, as SVG's rotate counts them.

@@ -19,15 +19,17 @@ const target_green = "#4cc98a"
 
 pub fn svg(plotted: Chart, view: Projection, entries: [Entry] = []) -> Text {
   days = calendar.rim_days()
+  placed = labels.place(plotted)
   disc: List<Html> = [
     "<circle r='{star_disc_radius}' fill='{cream}'/>\n",
     // The sky runs on under the cover, so that a window that's cut a little wide shows no edge.
     "<circle r='{sky_radius + 3.0}' fill='{navy}'/>\n",
     grid(view),
     figures(plotted.drawings),
+    leaders(placed),
     stars(plotted.dots),
     marks.group(entries.map(entry => (entry, entry.point)), target_green),
-    names(labels.place(plotted)),
+    names(placed),
     divisions(days, view),
     months(days, view),
     sheet.cut("edge", sheet.circle(star_disc_radius)),
@@ -75,23 +77,36 @@ fn stars(dots: [chart.Dot]) -> Html {
   "<g id='stars' fill='white'>\n{circles}</g>\n"
 }
 
-fn names(placed: [Label]) -> Html {
-  var of_figures = List<Html>(), of_stars = List<Html>()
+table color(kind: labels.Kind) -> Str {
+  :figure => gold
+  :star   => "#d5e2f7"
+}
+
+// A leader has the color of its writing, and is thinner than a figure's lines.
+fn leaders(placed: [Label]) -> Html {
+  var paths = List<Html>()
   for label in placed {
-    text = sheet.ring_text(label.point, label.kind.size, label.words)
-    match label.kind {
-      :figure => of_figures.push(text)
-      :star => of_stars.push(text)
-    }
+    leader = label.leader else continue
+    paths.push("<path d='{sheet.path([leader.from, leader.to])}' stroke='{color(label.kind)}'/>\n")
   }
 
+  "<g id='leaders' fill='none' stroke-width='0.12'>\n{paths}</g>\n"
+}
+
+fn names(placed: [Label]) -> Html {
   """
-    <g id='figure-names' fill='{gold}' font-style='italic'>
-    {of_figures}</g>
-    <g id='star-names' fill='#d5e2f7'>
-    {of_stars}</g>
+    <g id='figure-names' fill='{color(:figure)}' font-style='italic'>
+    {texts(placed, :figure)}</g>
+    <g id='star-names' fill='{color(:star)}'>
+    {texts(placed, :star)}</g>
 
     """
+}
+
+fn texts(placed: [Label], kind: labels.Kind) -> List<Html> {
+  placed
+    .filter(label => label.kind == kind)
+    .map(label => sheet.ring_text(label.area.middle, label.size, label.words))
 }
 
 // Each day is a cell. Every fifth is colored and numbered.

@@ -91,9 +91,12 @@ test "every dot, line and name of the chart is on the disc, in its place" {
 
   placed = labels.place(plotted)
   for (kind, layer) in [(labels.Kind.figure, "figure-names"), (:star, "star-names")] {
-    (texts, expected) = (printed.layer(layer), placed.filter(label => label.kind == kind))
-    expect texts.map(text => text.words) == expected.map(label => label.words) and texts.size > 10
-    for at, label in expected { expect texts[at].middle().distance_to(label.point) < 0.002 }
+    (written, expected) = (printed.layer(layer), placed.filter(label => label.kind == kind))
+    expect written.map(text => text.words) == expected.map(label => label.words)
+      and written.size > 10
+    for at, label in expected {
+      expect written[at].middle().distance_to(label.area.middle) < 0.002
+    }
   }
 }
 

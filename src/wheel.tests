@@ -135,7 +135,7 @@ test "stars, lines and writing stand out from their ground, and aren't painted o
   for at, mark in sheet.marks {
     if mark.layer == "stars" or mark.outlines is [:writing(_, _, _)] {
       expect shows_at(sheet, at, mark.style.fill, mark.middle())
-    } else if ["figures", "targets", "ticks", "month-borders", "days"].has(mark.layer) {
+    } else if ["figures", "leaders", "targets", "ticks", "month-borders", "days"].has(mark.layer) {
       expect 0.1 <= mark.style.stroke_width <= 0.5
       for line in mark.lines() { expect shows_at(sheet, at, mark.style.stroke, line[0]) }
     } else if ["window", "edge"].has(mark.layer) {

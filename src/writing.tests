@@ -1,0 +1,203 @@
+// Reads the star disc back, and holds its writing to the club's rules. It shares only the estimate
+// of a word's width with the code that places the writing.
+import ./chart
+import ./figure_list
+import ./invented
+import ./lettering
+import ./plane { Point }
+import ./printout { Mark, Printout }
+import ./projection { Latitude, Projection }
+import ./sky { Figure, Position, Sky, Star }
+import ./star_disc
+import ./star_list
+
+const example_stars: Str = embed "../example/stars.csv"
+const example_figures: Str = embed "../example/figures.txt"
+
+fn example_sky() -> Sky {
+  stars = star_list.parse(example_stars)
+  Sky { stars, figures: figure_list.parse(example_figures, stars) }
+}
+
+fn star(name: Str, right_ascension: F64, declination: F64, magnitude: sky.Magnitude) -> Star {
+  Star { name, position: Position { right_ascension, declination }, magnitude }
+}
+
+// Returns points all around a piece of writing, about a quarter of a millimeter apart.
+fn border(text: Mark) -> List<Point> {
+  [:writing(middle, turn, size)] = text.outlines else panic("it's text")
+  (right, down) = (lettering.width(text.words, size) / 2.0, 0.57 * size)
+  corners = [(-right, -down), (right, -down), (right, down), (-right, down)]
+  List
+    .filled_by(4, side => {
+      (from, to) = (corners[side], corners[(side + 1) % 4])
+      count = (4.0 * (to.0 - from.0 + to.1 - from.1).abs()).ceil().to_int() else panic("it's small")
+      List.filled_by(count, at => F64(at) / F64(count)).map(share => {
+        printout.step(
+          middle,
+          turn,
+          from.0 + share * (to.0 - from.0),
+          from.1 + share * (to.1 - from.1),
+        )
+      })
+    })
+    .join([])
+}
+
+fn covers(text: Mark, point: Point) -> Bool {
+  [:writing(middle, turn, size)] = text.outlines else panic("it's text")
+  seen = printout.step(plane.center, -turn, point.x - middle.x, point.y - middle.y)
+  seen.y.abs() < 0.57 * size and seen.x.abs() < lettering.width(text.words, size) / 2.0
+}
+
+fn distance_to_segment(point: Point, from: Point, to: Point) -> F64 {
+  (x, y) = (to.x - from.x, to.y - from.y)
+  if x == 0.0 and y == 0.0 { return point.distance_to(from) }
+  share = (((point.x - from.x) * x + (point.y - from.y) * y) / (x * x + y * y)).clamp(0.0, 1.0)
+  point.distance_to(Point { x: from.x + share * x, y: from.y + share * y })
+}
+
+fn distance_to_figure(point: Point, figure: chart.Drawing) -> F64 {
+  var nearest = figure.stars.map(own => own.distance_to(point)).min() else panic("it has a star")
+  for curve in figure.curves {
+    for at in 1..curve.size {
+      nearest = min(nearest, distance_to_segment(point, curve[at - 1], curve[at]))
+    }
+  }
+
+  nearest
+}
+
+// Returns the far end of each line that starts at this writing and leads straight away from it.
+fn pointed_to(text: Mark, leaders: [List<Point>]) -> List<Point> {
+  around = border(text)
+  leaders
+    .filter(line => {
+      distance_to_segment(line[0], text.middle(), line[1]) < 0.005
+        and around.any(point => point.distance_to(line[0]) < 0.3)
+    })
+    .map(line => line[1])
+}
+
+fn all_writing(printed: Printout) -> List<Mark> {
+  printed.layer("star-names") + printed.layer("figure-names")
+}
+
+// Draws the disc, checks every rule, and returns it. Names have to be distinct.
+fn checked(heavens: Sky, latitude: Latitude, per_patch: Int = 6) -> Printout {
+  view = Projection { latitude }
+  plotted = chart.plot(heavens, view, per_patch)
+  printed = printout.read(star_disc.svg(plotted, view))
+  (texts, leaders) =
+    (all_writing(printed), printed.layer("leaders").map(leader => leader.lines()[0]))
+  for at, text in texts {
+    around = border(text)
+    expect around.all(point => 3.2 < point.radius() < 70.0) and not covers(text, plane.center)
+    for index, other in texts {
+      expect index == at or not around.any(point => covers(other, point))
+    }
+  }
+
+  // Every line belongs to some writing, and can be seen.
+  expect texts.sum(text => pointed_to(text, leaders).size) == leaders.size
+  expect leaders.all(line => line[0].distance_to(line[1]) > 0.99)
+
+  bright = plotted.dots.filter(dot => dot.magnitude <= 4000)
+  spots = bright.map(dot => dot.point)
+  for text in printed.layer("star-names") {
+    owner = bright.find_where(dot => dot.name == text.words) else panic("it's a star's name")
+    expect_pointing(
+      owner,
+      spots.map(spot => spot.distance_to(text.middle())),
+      pointed_to(text, leaders).map(end => end.distance_to(spots[owner])),
+    )
+  }
+
+  for text in printed.layer("figure-names") {
+    figures = plotted.drawings
+    owner = figures.find_where(figure => figure.name == text.words) else panic("it's a figure's")
+    expect_pointing(
+      owner,
+      figures.map(figure => distance_to_figure(text.middle(), figure)),
+      pointed_to(text, leaders).map(end => distance_to_figure(end, figures[owner])),
+    )
+  }
+
+  names = printed.layer("star-names").map(text => text.words)
+  for dot in bright.filter(dot => dot.name != "" and dot.magnitude <= 2000).first_items(20) {
+    expect dot.name.char_count() > 20 or names.has(dot.name)
+  }
+
+  printed
+}
+
+// `distances` are from the writing to all that it could belong to, and `misses` are from the end of
+// its line, if it has one, to its owner.
+fn expect_pointing(owner: Int, distances: [F64], misses: [F64]) {
+  expect misses.size <= 1 and misses.all(miss => miss < 0.002)
+  expect misses.size == 1 or distances.count(distance => distance <= distances[owner]) == 1
+}
+
+test "the example lists are labeled by the rules, at any latitude" {
+  _ = checked(example_sky(), each(90.0, 70.0, 35.0, 0.0, -33.87, -90.0))
+}
+
+test "at 51.45° north, Bellatrix, Auriga and Aldebaran are all named, with every other figure" {
+  printed = checked(example_sky(), 51.45)
+  words = all_writing(printed).map(text => text.words)
+  expect ["Bellatrix", "Auriga", "Aldebaran"].all(name => words.has(name))
+  expect printed.layer("figure-names").size == printed.layer("figures").size
+
+  // There's room here for no writing to hide a star, and for most to do without a line.
+  expect printed.layer("stars")
+    .all(dot => not all_writing(printed).any(text => covers(text, dot.middle())))
+  expect printed.layer("leaders").size < words.size / 3
+}
+
+test "an invented sky is labeled by the rules" {
+  printed = checked(invented.invent(each(7, 8)), each(51.45, -10.0))
+  expect printed.layer("figure-names").size > 30
+}
+
+test "the 20 brightest are named even if they share one place, and have the widest of names" {
+  set_time_limit(120s)
+  declination = each(90.0, 80.0, 10.0, -38.4)
+  letters = each("n", "W", "星").repeat(18)
+  stars = List.filled_by(25, at => star("{letters}{at + 10}", 40.0, declination, 2000 - at))
+  printed = checked(Sky { stars }, 51.45, 25)
+  expect printed.layer("star-names")
+    .all(text => text.outlines is [:writing(_, _, size)] and size == 1.9)
+}
+
+test "a figure that lies along another is named with a line" {
+  stars = List.filled_by(5, at => star("", 10.0 * F64(at), 30.0, 3000))
+  figures = [
+    Figure { name: "Bear", strokes: [[0, 1, 2, 3, 4]] },
+    Figure { name: "Plough", strokes: [[1, 2]] },
+  ]
+  printed = checked(Sky { stars, figures }, 51.45)
+  expect printed.layer("figure-names").size == 2 and printed.layer("leaders").size == 1
+}
+
+type Step = Int where -10 <= it <= 10
+type Brightness = Int where -1 <= it <= 5
+type Length = Int where 0 <= it <= 18
+data Sample { east: Step, north: Step, magnitude: Brightness, letters: Length }
+
+test "any crowd is labeled by the rules, by the pole or by the edge too" (
+  samples: [Sample; 24],
+  middle: Step,
+) {
+  stars = List.filled_by(samples.size, at => {
+    Sample { east, north, magnitude, letters } = samples[at]
+    star(
+      "{at}{"n".repeat(letters)}",
+      F64(100 + 3 * east),
+      F64(22 + 58 * middle / 10 + north),
+      magnitude * 1000,
+    )
+  })
+
+  figures = List.filled_by(4, at => Figure { name: "Figure {at}", strokes: [[at, at + 1, at + 5]] })
+  _ = checked(Sky { stars, figures }, 51.45)
+}
