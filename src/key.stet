@@ -59,8 +59,14 @@ fn title(town: Str, meeting: Meeting) -> List<Html> {
   hour = "{meeting.hour.zero_pad(2)}:00 {meeting.offset.label()}"
   note = "Line up a target's date with {hour}, on the outer row of hours, to see it at its highest."
   [
-    sheet.text_at(Point { x: 0.0, y: -89.5 }, size, name),
-    sheet.text_at(Point { x: 0.0, y: -82.5 }, 3.2, note),
+    sheet.text_at(Point { x: 0.0, y: -91.0 }, size, name),
+    sheet.text_at(Point { x: 0.0, y: -85.0 }, 3.2, note),
+    // The disc is seen at every angle, and 6 is 9 upside down.
+    sheet.text_at(
+      Point { x: 0.0, y: -80.7 },
+      3.2,
+      "On the disc, read a number with the pin above it.",
+    ),
   ]
 }
 

@@ -28,8 +28,8 @@ fn bounds(mark: Mark) -> (Point, Point) {
 }
 
 test "the key gives the town, and the hour with its offset, even if no target rises" {
-  [town, note] =
-    printout.read(svg("Delhi & <b>", meeting, [])).layer("title") else panic("it has two lines")
+  [town, note, _] =
+    printout.read(svg("Delhi & <b>", meeting, [])).layer("title") else panic("it has three lines")
   expect town.words == "Delhi & <b>" and note.words.contains(" 09:00 UTC+5:30,")
 }
 
@@ -64,13 +64,13 @@ test "all 120 are on the sheet and apart, dark on white, however long their name
     if part.outlines is [:writing(_, _, size)] { expect size >= 2.1 and part.style.is_flush_left }
 
     (low, high) = boxes[at]
-    expect low.x > -95.0 and high.x < 95.0 and low.y > -80.0 and high.y < 125.0
+    expect low.x > -95.0 and high.x < 95.0 and low.y > -78.0 and high.y < 125.0
     expect boxes[..at].all(
       ((from, to)) => to.x < low.x or high.x < from.x or to.y < low.y or high.y < from.y
     )
   }
 
   for text in printed.layer("title") {
-    expect bounds(text).1.x - bounds(text).0.x < 190.0 and bounds(text).1.y < -80.0
+    expect bounds(text).1.x - bounds(text).0.x < 190.0 and bounds(text).1.y < -78.0
   }
 }

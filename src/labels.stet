@@ -1,14 +1,16 @@
-// Finds room on the star disc for the names of figures and bright stars.
+// Finds room on the star disc for the names of figures and bright stars, and the targets' numbers.
 
 import unicode
-import ./chart { Chart }
+import ./chart { Chart, Dot }
 import ./footprint { Footprint }
 import ./ink { Ink, InkMap }
 import ./lettering
+import ./marks
 import ./owners { Owner, Spot }
 import ./plane { Point }
 import ./projection { sky_radius }
 import ./sky { Magnitude }
+import ./targets { Entry }
 
 // The words are centered on their footprint. The leader is a thin line from them to their owner.
 pub data Label { words: Text, kind: Kind, size: F64, area: Footprint, leader: Leader? }
@@ -19,6 +21,7 @@ pub data Leader { from: Point, to: Point }
 pub table Kind | size: F64 {
   figure       | 2.5
   star         | 1.9
+  target       | 2.0
 }
 
 const faintest_named: Magnitude = 2000
@@ -43,49 +46,82 @@ const word_gap = 0.4
 // A label would move this many millimeters to do without a leader.
 const leader_cost = 3.0
 
-data Request { words: Text, kind: Kind, owner: Owner }
+// `standoff` is how far from the owner the label would best be.
+data Request { words: Text, kind: Kind, owner: Owner, standoff: F64 = 0.0 }
 
 type Room { ink: InkMap, labels: List<Label> = [] }
 
-// The names that are promised choose first. Then figures and the other stars take what room is
-// left.
-pub fn place(plotted: Chart) -> List<Label> {
-  bright = plotted.dots.filter(dot => dot.magnitude <= faintest_avoided)
-  spots = bright.map(dot => Spot { point: dot.point, radius: dot.radius() })
+// The names that are promised choose first, since a number fits in a smaller gap. The numbers are
+// next, those of heaps last. Then figures and the other stars take what room is left.
+pub fn place(plotted: Chart, entries: [Entry] = []) -> List<Label> {
+  (spots, names) = star_names(plotted.dots, entries)
   (figure_spots, figures) = owners.of_figures(plotted.drawings)
+  numbers = List.filled_by(entries.size, at => Request {
+    words: "{entries[at].number}",
+    kind: :target,
+    owner: owners.single(spots, at),
+    standoff: standoff(entries[at], entries),
+  })
 
-  var room = Room { ink: InkMap() }, promised = List<Request>(), optional = List<Request>()
-  for spot in figure_spots { room.ink.add_dot(spot.point, 0.3, :faint) }
-  for dot in plotted.dots {
-    room.ink.add_dot(
-      dot.point,
-      dot.radius(),
-      if dot.magnitude <= faintest_avoided { :bright } else { :faint },
-    )
-  }
-
-  for at, dot in bright {
-    if dot.name.is_empty() or dot.magnitude > faintest_named { continue }
-    request = Request { words: dot.name, kind: :star, owner: owners.single(spots, at) }
-    if promised.size + optional.size < names_promised and letters_in(dot.name) <= most_letters {
-      room.ink.add_dot(dot.point, dot.radius(), :owner)
-      promised.push(request)
-    } else {
-      optional.push(request)
-    }
-  }
-
+  promised = names.first_items(names_promised)
+      .filter(name => letters_in(name.words) <= most_letters)
+    + numbers.sorted_by(number => number.standoff)
+  var room = Room { ink: ink_of(plotted.dots, figure_spots, promised) }
   for request in promised { room.insist(request, spots) }
   for at, drawing in plotted.drawings {
     room.offer(Request { words: drawing.name, kind: :figure, owner: figures[at] }, figure_spots)
   }
 
-  for request in optional { room.offer(request, spots) }
+  for rank, name in names {
+    if rank >= names_promised or letters_in(name.words) > most_letters { room.offer(name, spots) }
+  }
+
   room.labels
+}
+
+// Returns all that a star's name or a number could be taken for, starting with the targets' marks,
+// and the stars' names in the order of their dots.
+fn star_names(dots: [Dot], entries: [Entry]) -> (List<Spot>, List<Request>) {
+  var spots = entries.map(entry => Spot { point: entry.point, radius: marks.radius })
+  var names = List<Request>()
+  for dot in dots {
+    if dot.magnitude > faintest_avoided { continue }
+    spots.push(Spot { point: dot.point, radius: dot.radius() })
+    if dot.name.is_empty() or dot.magnitude > faintest_named { continue }
+    names.push(Request {
+      words: dot.name,
+      kind: :star,
+      owner: owners.single(spots, spots.size - 1),
+    })
+  }
+
+  (spots, names)
+}
+
+fn ink_of(dots: [Dot], figure_spots: [Spot], promised: [Request]) -> InkMap {
+  var map = InkMap()
+  for spot in figure_spots { map.add_dot(spot.point, 0.3, :faint) }
+  for dot in dots {
+    shade: Ink = if dot.magnitude <= faintest_avoided { :bright } else { :faint }
+    map.add_dot(dot.point, dot.radius(), shade)
+  }
+
+  for request in promised {
+    map.add_dot(request.owner.anchor.point, request.owner.anchor.radius, :owner)
+  }
+
+  map
 }
 
 fn letters_in(name: Str) -> Int {
   unicode.nfc(name).char_list().count(letter => unicode.is_letter(letter))
+}
+
+// The numbers of a heap stand back in a ring that has room for them all. If the first crowded in,
+// the leaders of the rest would have to cross them.
+fn standoff(entry: Entry, entries: [Entry]) -> F64 {
+  heap = entries.count(other => other.point.is_within(5.0, entry.point))
+  if heap <= 4 { 0.0 } else { min(0.6 * F64(heap), 25.0) }
 }
 
 fn Room.offer(edit self, request: Request, spots: [Spot]) {
@@ -117,7 +153,8 @@ fn Room.find(self, request: Request, size: F64, spots: [Spot], effort: Effort) -
 
   var best: Label? = none, lowest = effort.budget
   for (distance, offset) in rings {
-    if distance > effort.reach or distance >= lowest { break }
+    if distance > effort.reach or distance - request.standoff >= lowest { break }
+    travel = (distance - request.standoff).abs()
     middle = Point {
       x: anchor.point.x + offset.x * cosine - offset.y * sine,
       y: anchor.point.y + offset.x * sine + offset.y * cosine,
@@ -125,13 +162,13 @@ fn Room.find(self, request: Request, size: F64, spots: [Spot], effort: Effort) -
 
     // On a full disc, this is the quick way out.
     if not middle.is_within(sky_radius, plane.center)
-        or distance + @ink.at(middle).covering >= lowest {
+        or travel + @ink.at(middle).covering >= lowest {
       continue
     }
 
     area = footprint.at(middle, width, height) else continue
     if area.is_within(anchor.radius + 0.1, anchor.point) { continue }
-    var cost = distance + (@ink.cost_of_covering(area, lowest - distance) else continue)
+    var cost = travel + (@ink.cost_of_covering(area, lowest - travel) else continue)
     var leader: Leader? = none
     if not request.owner.is_plain(area, spots) {
       (line, line_cost) = @leader_to(anchor, area) else continue

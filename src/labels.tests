@@ -1,4 +1,4 @@
-import ./chart { Dot, Drawing }
+import ./chart { Drawing }
 import ./window
 
 fn dot(name: Str, x: F64, y: F64, magnitude: Magnitude = 1000) -> Dot {

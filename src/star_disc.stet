@@ -19,7 +19,7 @@ const target_green = "#4cc98a"
 
 pub fn svg(plotted: Chart, view: Projection, entries: [Entry] = []) -> Text {
   days = calendar.rim_days()
-  placed = labels.place(plotted)
+  placed = labels.place(plotted, entries)
   disc: List<Html> = [
     "<circle r='{star_disc_radius}' fill='{cream}'/>\n",
     // The sky runs on under the cover, so that a window that's cut a little wide shows no edge.
@@ -80,6 +80,7 @@ fn stars(dots: [chart.Dot]) -> Html {
 table color(kind: labels.Kind) -> Str {
   :figure => gold
   :star   => "#d5e2f7"
+  :target => "#a5f0c8"
 }
 
 // A leader has the color of its writing, and is thinner than a figure's lines.
@@ -99,6 +100,8 @@ fn names(placed: [Label]) -> Html {
     {texts(placed, :figure)}</g>
     <g id='star-names' fill='{color(:star)}'>
     {texts(placed, :star)}</g>
+    <g id='target-numbers' fill='{color(:target)}'>
+    {texts(placed, :target)}</g>
 
     """
 }

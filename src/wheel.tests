@@ -97,9 +97,10 @@ test "the window shows only sky, and reaches as far out as the stars do" {
 // Names are given their room on this understanding, too.
 test "dates, hours and names are upright when they're at the bottom" {
   (lower, upper) = sheets(each(latitudes))
-  marks = ["day-numbers", "months", "figure-names", "star-names", "hours", "summer-hours"].flat_map(
-    id => lower.layer(id) + upper.layer(id)
-  )
+  marks = [
+    "day-numbers", "months", "figure-names", "star-names", "target-numbers", "hours",
+    "summer-hours",
+  ].flat_map(id => lower.layer(id) + upper.layer(id))
   for mark in marks {
     [:writing(middle, turn, _)] = mark.outlines else panic("it's text")
     expect printout.step(middle, turn, 0.0, -middle.radius()).radius() < 0.01

@@ -1,18 +1,22 @@
 // Reads the star disc back, and holds its writing to the club's rules. It shares only the estimate
 // of a word's width with the code that places the writing.
 import ./chart
+import ./clocks { Offset }
 import ./figure_list
 import ./invented
 import ./lettering
 import ./plane { Point }
 import ./printout { Mark, Printout }
 import ./projection { Latitude, Projection }
-import ./sky { Figure, Position, Sky, Star }
+import ./sky { Figure, Position, Sky, Star, Target, TargetKind }
 import ./star_disc
 import ./star_list
+import ./target_list
+import ./targets { Meeting }
 
 const example_stars: Str = embed "../example/stars.csv"
 const example_figures: Str = embed "../example/figures.txt"
+const example_targets: Str = embed "../example/targets.csv"
 
 fn example_sky() -> Sky {
   stars = star_list.parse(example_stars)
@@ -21,6 +25,14 @@ fn example_sky() -> Sky {
 
 fn star(name: Str, right_ascension: F64, declination: F64, magnitude: sky.Magnitude) -> Star {
   Star { name, position: Position { right_ascension, declination }, magnitude }
+}
+
+fn target(at: Int, right_ascension: F64, declination: F64) -> Target {
+  Target {
+    name: "T",
+    kind: TargetKind.all[at % 5],
+    position: Position { right_ascension, declination },
+  }
 }
 
 // Returns points all around a piece of writing, about a quarter of a millimeter apart.
@@ -80,14 +92,21 @@ fn pointed_to(text: Mark, leaders: [List<Point>]) -> List<Point> {
 }
 
 fn all_writing(printed: Printout) -> List<Mark> {
-  printed.layer("star-names") + printed.layer("figure-names")
+  printed.layer("star-names") + printed.layer("figure-names") + printed.layer("target-numbers")
 }
 
 // Draws the disc, checks every rule, and returns it. Names have to be distinct.
-fn checked(heavens: Sky, latitude: Latitude, per_patch: Int = 6) -> Printout {
+fn checked(
+  heavens: Sky,
+  latitude: Latitude,
+  per_patch: Int = 6,
+  listed: [Target] = [],
+) -> Printout {
   view = Projection { latitude }
   plotted = chart.plot(heavens, view, per_patch)
-  printed = printout.read(star_disc.svg(plotted, view))
+  meeting = Meeting { hour: 21, longitude: 0.0, offset: Offset { minutes: 0 } }
+  entries = targets.enter(listed, view, meeting).filter_map(entry => entry)
+  printed = printout.read(star_disc.svg(plotted, view, entries))
   (texts, leaders) =
     (all_writing(printed), printed.layer("leaders").map(leader => leader.lines()[0]))
   for at, text in texts {
@@ -103,9 +122,13 @@ fn checked(heavens: Sky, latitude: Latitude, per_patch: Int = 6) -> Printout {
   expect leaders.all(line => line[0].distance_to(line[1]) > 0.99)
 
   bright = plotted.dots.filter(dot => dot.magnitude <= 4000)
-  spots = bright.map(dot => dot.point)
-  for text in printed.layer("star-names") {
-    owner = bright.find_where(dot => dot.name == text.words) else panic("it's a star's name")
+  risen = listed.filter(sought => view.rises(sought.position))
+  spots = bright.map(dot => dot.point) + risen.map(sought => view.place(sought.position))
+  titles = bright.map(dot => dot.name) + List.filled_by(risen.size, at => "{at + 1}")
+  expect printed.layer("target-numbers").map(text => text.words).sorted()
+    == titles[bright.size..].sorted()
+  for text in printed.layer("star-names") + printed.layer("target-numbers") {
+    owner = titles.find(text.words) else panic("it's a star's name or a target's number")
     expect_pointing(
       owner,
       spots.map(spot => spot.distance_to(text.middle())),
@@ -139,7 +162,37 @@ fn expect_pointing(owner: Int, distances: [F64], misses: [F64]) {
 }
 
 test "the example lists are labeled by the rules, at any latitude" {
-  _ = checked(example_sky(), each(90.0, 70.0, 35.0, 0.0, -33.87, -90.0))
+  listed = each(target_list.parse(example_targets), [])
+  _ = checked(example_sky(), each(90.0, 70.0, 35.0, 0.0, -33.87, -90.0), listed: listed)
+}
+
+test "the Virgo galaxies are all numbered, and no writing is crossed by a line or hides anything" {
+  printed = checked(example_sky(), each(51.45, -33.87), listed: target_list.parse(example_targets))
+  along_leaders = printed.layer("leaders").flat_map(leader => {
+    [from, to] = leader.lines()[0] else panic("it's straight")
+    List.filled_by(50, at => from.toward(to, from.distance_to(to) * F64(at + 1) / 50.0))
+  })
+
+  things = (printed.layer("stars") + printed.layer("targets")).map(mark => mark.middle())
+  for text in all_writing(printed) {
+    expect not along_leaders.any(point => covers(text, point))
+    expect not things.any(point => covers(text, point))
+  }
+}
+
+test "a double star's name and number each have a line, and a lone target's number has none" {
+  heavens = Sky { stars: [star("Castor", 113.6, 31.9, 1600)] }
+  expect checked(heavens, 51.45, listed: [target(3, 113.6, 31.9)]).layer("leaders").size == 2
+  expect checked(heavens, 51.45, listed: [target(3, 200.0, 31.9)]).layer("leaders").size == 0
+}
+
+test "120 targets in one place are all numbered, even at the pole or the edge" {
+  set_time_limit(120s)
+  declination = each(90.0, 12.0, -38.5)
+  printed =
+    checked(example_sky(), 51.45, listed: List.filled_by(120, at => target(at, 187.0, declination)))
+  expect printed.layer("target-numbers")
+    .all(text => text.outlines is [:writing(_, _, size)] and size == 2.0)
 }
 
 test "at 51.45° north, Bellatrix, Auriga and Aldebaran are all named, with every other figure" {
@@ -181,7 +234,7 @@ test "a figure that lies along another is named with a line" {
 
 type Step = Int where -10 <= it <= 10
 type Brightness = Int where -1 <= it <= 5
-type Length = Int where 0 <= it <= 18
+type Length = Int where 0 <= it <= 17
 data Sample { east: Step, north: Step, magnitude: Brightness, letters: Length }
 
 test "any crowd is labeled by the rules, by the pole or by the edge too" (
@@ -191,7 +244,7 @@ test "any crowd is labeled by the rules, by the pole or by the edge too" (
   stars = List.filled_by(samples.size, at => {
     Sample { east, north, magnitude, letters } = samples[at]
     star(
-      "{at}{"n".repeat(letters)}",
+      "S{at}{"n".repeat(letters)}",
       F64(100 + 3 * east),
       F64(22 + 58 * middle / 10 + north),
       magnitude * 1000,
@@ -199,5 +252,10 @@ test "any crowd is labeled by the rules, by the pole or by the edge too" (
   })
 
   figures = List.filled_by(4, at => Figure { name: "Figure {at}", strokes: [[at, at + 1, at + 5]] })
-  _ = checked(Sky { stars, figures }, 51.45)
+  listed = List.filled_by(8, at => {
+    position = stars[at].position
+    target(at, position.right_ascension + F64(samples[at + 8].east), position.declination)
+  })
+
+  _ = checked(Sky { stars, figures }, 51.45, listed: listed)
 }
