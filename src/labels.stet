@@ -46,6 +46,10 @@ const word_gap = 0.4
 // A label would move this many millimeters to do without a leader.
 const leader_cost = 3.0
 
+// Only a promised label may have a leader that goes under a neighbor's dot, and only as a last
+// resort.
+const screened_cost = Effort.modest.budget
+
 // `standoff` is how far from the owner the label would best be.
 data Request { words: Text, kind: Kind, owner: Owner, standoff: F64 = 0.0 }
 
@@ -86,7 +90,7 @@ fn star_names(dots: [Dot], entries: [Entry]) -> (List<Spot>, List<Request>) {
   var names = List<Request>()
   for dot in dots {
     if dot.magnitude > faintest_avoided { continue }
-    spots.push(Spot { point: dot.point, radius: dot.radius() })
+    spots.push(Spot { point: dot.point, radius: dot.radius(), is_solid: true })
     if dot.name.is_empty() or dot.magnitude > faintest_named { continue }
     names.push(Request {
       words: dot.name,
@@ -174,6 +178,7 @@ fn Room.find(self, request: Request, size: F64, spots: [Spot], effort: Effort) -
       (line, line_cost) = @leader_to(anchor, area) else continue
       leader = line
       cost += line_cost
+      if cost < lowest and request.owner.is_screened(line.from, spots) { cost += screened_cost }
     }
 
     if cost < lowest and not @labels.any(other => other.area.overlaps(area)) {

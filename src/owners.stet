@@ -5,7 +5,7 @@ import ./footprint { Footprint }
 import ./plane { Point }
 
 // A dot, a mark, or a point of a figure.
-pub data Spot { point: Point, radius: F64 = 0.0 }
+pub data Spot { point: Point, radius: F64 = 0.0, is_solid: Bool = false }
 
 // Of all the spots that a kind of writing could be taken for, those from `first` up to `end` are
 // the owner's, and the others are its rivals. A line from the writing goes to the anchor.
@@ -88,4 +88,20 @@ pub fn Owner.is_plain(self, writing: Footprint, spots: [Spot]) -> Bool {
   }
 
   true
+}
+
+// Whether a line from this point would go under a dot just before it reaches the owner, and so seem
+// to end at that dot.
+pub fn Owner.is_screened(self, from: Point, spots: [Spot]) -> Bool {
+  end = @anchor.point
+  spots.any(spot => {
+    if not spot.is_solid or not spot.point.is_within(@anchor.radius + spot.radius + margin, end) {
+      return false
+    }
+
+    // Only the part of the line that's outside the owner can be seen, or hidden.
+    ahead = ((spot.point.x - end.x) * (from.x - end.x) + (spot.point.y - end.y) * (from.y - end.y))
+      / end.distance_to(from)
+    spot.point.is_within(spot.radius + 0.01, end.toward(from, max(ahead, @anchor.radius + 0.02)))
+  })
 }

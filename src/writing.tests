@@ -207,6 +207,21 @@ test "at 51.45° north, Bellatrix, Auriga and Aldebaran are all named, with ever
   expect printed.layer("leaders").size < words.size / 3
 }
 
+// The three dots of Orion's belt overlap.
+test "a star's line doesn't vanish under a neighbor, and seem to end there" {
+  listed = each(target_list.parse(example_targets), [])
+  printed = checked(example_sky(), each(60.0, 51.45, 35.0, 0.0, -33.87), listed: listed)
+  leaders = printed.layer("leaders").map(leader => leader.lines()[0])
+  for text in printed.layer("star-names") {
+    end = pointed_to(text, leaders).first() else continue
+    near = printed.layer("stars").filter(dot => dot.middle().distance_to(end) < 1.5)
+    reached = List
+      .filled_by(300, at => end.toward(text.middle(), 3.0 - F64(at) / 100.0))
+      .flat_map(point => near.filter(dot => dot.encloses(point)))
+    expect reached[0].words == text.words
+  }
+}
+
 test "an invented sky is labeled by the rules" {
   printed = checked(invented.invent(each(7, 8)), each(51.45, -10.0))
   expect printed.layer("figure-names").size > 30
