@@ -53,7 +53,8 @@ const screened_cost = Effort.modest.budget
 // `standoff` is how far from the owner the label would best be.
 data Request { words: Text, kind: Kind, owner: Owner, standoff: F64 = 0.0 }
 
-type Room { ink: InkMap, labels: List<Label> = [] }
+// `too_wide` has the narrowest name that found no room from each square millimeter.
+type Room { ink: InkMap, labels: List<Label> = [], too_wide: Map<(Kind, (Int, Int)), F64> = Map() }
 
 // The names that are promised choose first, since a number fits in a smaller gap. The numbers are
 // next, those of heaps last. Then figures and the other stars take what room is left.
@@ -128,8 +129,15 @@ fn standoff(entry: Entry, entries: [Entry]) -> F64 {
   if heap <= 4 { 0.0 } else { min(0.6 * F64(heap), 25.0) }
 }
 
+// A large catalog has thousands of names that can't fit, so a search that's failed isn't repeated.
 fn Room.offer(edit self, request: Request, spots: [Spot]) {
-  if @find(request, request.kind.size, spots, :modest) is some(label) { @add(label) }
+  origin = (request.kind, request.owner.anchor.point.square(1.0))
+  width = lettering.width(request.words, request.kind.size)
+  if @too_wide.get(origin) is some(failed) and width >= failed { return }
+  match @find(request, request.kind.size, spots, :modest) {
+    some(label) => @add(label)
+    none => @too_wide[origin] = width
+  }
 }
 
 // Words that fit nowhere in the sky are set smaller until they do.

@@ -74,3 +74,8 @@ test "only the 20 brightest names go far to find room" {
   expect labels.size < 60
     and labels[20..].all(label => label.area.middle.distance_to(crowd[0].point) < 18.1)
 }
+
+test "a name that found no room doesn't keep off a shorter one" {
+  unnamed = List.filled(20, dot("x".repeat(1000), 0.0, 30.0))
+  expect labels_for(unnamed + [dot("Vega", 0.0, 30.0)]).map(label => label.words) == ["Vega"]
+}

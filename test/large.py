@@ -21,12 +21,12 @@ with open("figures.txt", "w") as file:
     file.writelines(f"Figure {n // 10}: {n}, {n + 1}\n" for n in range(0, 1000, 2))
 
 
-def plot(per_patch):
+def plot(per_patch, *options):
     """Returns the position of each star on the disc."""
     start = time.monotonic()
     subprocess.run([os.environ["PROGRAM"], "--latitude", "35", "--longitude", "0", "--zone", "UTC",
                     "--stars", "stars.csv", "--figures", "figures.txt", "--per-patch",
-                    str(per_patch), "--out", "wheel"], check=True)
+                    str(per_patch), "--out", "wheel", *options], check=True)
     print(f"--per-patch {per_patch} took {time.monotonic() - start:.1f} s")
     dots = xml.parse("wheel/stars.svg").find(".//*[@id='stars']")
     return {int(dot[0].text): (float(dot.get("cx")), float(dot.get("cy"))) for dot in dots}
@@ -51,3 +51,14 @@ for patch, stars in patches.items():
         assert thinned.keys() & stars == brightest | figure_stars.intersection(stars), patch
 
 assert thinned.keys() & figure_stars == everything.keys() & figure_stars
+
+# Every number and the 20 brightest names still find room when the whole disc is bright stars.
+with open("targets.csv", "w") as file:
+    file.write("name,kind,ra,dec\n" + "Heap,galaxy,12.5,12\n" * 120)
+
+assert plot(len(magnitudes), "--targets", "targets.csv") == everything
+disc = xml.parse("wheel/stars.svg")
+numbers, names = ([int(text.text) for text in disc.find(f".//*[@id='{group}']")]
+                  for group in ("target-numbers", "star-names"))
+assert sorted(numbers) == list(range(1, 121))
+assert names[:20] == sorted(everything, key=lambda n: (magnitudes[n], n))[:20]
