@@ -74,9 +74,11 @@ def read_rim(disc):
 
 
 def check_town(latitude, longitude, zone, rows, stars):
+    meeting = random.randrange(24)
     subprocess.run([os.environ["PROGRAM"], "--latitude", str(latitude), "--longitude",
                     str(longitude), "--zone", zone, "--stars", "stars.csv", "--per-patch", "999",
-                    "--out", "wheel"], check=True)
+                    "--targets", "targets.csv", "--hour", str(meeting), "--out", "wheel"],
+                   check=True, stdout=subprocess.DEVNULL)
     disc, cover = (xml.parse(f"wheel/{name}.svg").getroot() for name in ("stars", "cover"))
     assert disc.attrib == cover.attrib and part(disc, "pin").attrib == part(cover, "pin").attrib
 
@@ -90,6 +92,9 @@ def check_town(latitude, longitude, zone, rows, stars):
         # A person finds the hour by its label, and then lines up the tick beside it.
         hours = {hour: min(ticks, key=lambda tick: abs(phase(tick / point)))
                  for hour, point in labels(cover, row)}
+        if row == "hours":
+            check_targets(disc, latitude, stars[:120], dots, dates, hours[f"{meeting:02}:00"])
+
         for day in DAYS[::52]:
             hour = random.randint(18, 30)
             utc = day + timedelta(hours=hour - offset)
@@ -97,6 +102,30 @@ def check_town(latitude, longitude, zone, rows, stars):
             for n, dot in dots.items():
                 altitude, azimuth = altitude_and_azimuth(stars[n], latitude, longitude, utc)
                 check_star(dot * turn, altitude, azimuth, window, dict(labels(cover, "compass")))
+
+
+def check_targets(disc, latitude, targets, dots, dates, tick):
+    """Follows each line of the key to its number on the disc, and from there to its mark."""
+    cells = [text.text for text in part(xml.parse("wheel/key.svg").getroot(), "entries")]
+    entries = list(zip(*(cells[column::5] for column in range(5))))
+    risen = [n for n in range(len(targets)) if n in dots]
+    assert [entry[:2] for entry in entries] == [(str(at + 1), str(n)) for at, n in enumerate(risen)]
+
+    marks = [sum(corners) / len(corners)
+             for corners in (points(mark.get("d")) for mark in part(disc, "targets"))]
+    leaders = [points(line.get("d")) for line in part(disc, "leaders")]
+    numbers = dict(labels(disc, "target-numbers"))
+    for number, name, _, height, date in entries:
+        middle = numbers[number]
+        ends = [end for start, end in leaders
+                if abs(start - middle) < 2.5 and abs(phase((end - start) / (start - middle))) < 0.01]
+        mark = min(marks, key=lambda mark: abs(mark - (ends[0] if ends else middle)))
+        assert abs(mark - dots[int(name)]) < 0.002, f"{number} doesn't lead to target {name}"
+
+        # A target is highest when it's straight below the pin. The file rounds its place a little.
+        turned = mark * tick / dates[datetime.strptime(f"{date} 2027", "%d %B %Y")]
+        assert abs(phase(turned / 1j)) < pi / 365 + 0.001 / abs(mark) + 2e-5, f"{name} on {date}"
+        assert abs(int(height[:-1]) - (90 - abs(latitude - targets[int(name)][1]))) <= 0.5
 
 
 def check_star(point, altitude, azimuth, window, compass):
@@ -118,6 +147,11 @@ catalog = [(round(random.uniform(0, 360), 4), round(degrees(asin(random.uniform(
 with open("stars.csv", "w") as file:
     file.write("name,ra_deg,dec,mag\n")
     file.writelines(f"{n},{ra},{dec},3\n" for n, (ra, dec) in enumerate(catalog))
+
+# Each target is where the star of the same name is.
+with open("targets.csv", "w") as file:
+    file.write("name,ra_deg,dec,kind\n")
+    file.writelines(f"{n},{ra},{dec},double\n" for n, (ra, dec) in enumerate(catalog[:120]))
 
 for town in TOWNS:
     check_town(*town, catalog)
