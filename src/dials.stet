@@ -25,9 +25,17 @@ pub fn date_angle(day: Int) -> F64 { -(new_year_sidereal_time + F64(day + 1) * d
 // Returns the day whose division is at an angle on the star disc. On a border, that's the later
 // day.
 pub fn day_at(angle: F64) -> Int {
+  claim 0 <= result < 365 and (days_to(angle) - result) % 365 == 0
+
+  days_to(angle).floor_mod(days_in_year)
+}
+
+// Counts on from 1 January, or back from it, without starting again each year.
+fn days_to(angle: F64) -> Int {
+  claim if angle.abs() <= 1000.0 { (angle - date_angle(result)).abs() <= 180.0 / 365.0 + 1e-9 }
+
   divisions = (date_angle(0) - angle + rounding_margin) / degrees_per_day
-  day = (divisions + 0.5).floor().to_int() else panic("the angle is within a few turns")
-  day.floor_mod(days_in_year)
+  (divisions + 0.5).floor().to_int() else panic("the angle is within a few turns")
 }
 
 // Returns where a time on the town's clocks is on the cover.

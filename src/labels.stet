@@ -56,13 +56,40 @@ data Request { words: Text, kind: Kind, owner: Owner, standoff: F64 = 0.0 }
 // `too_wide` has the narrowest name that found no room from each square millimeter.
 type Room { ink: InkMap, labels: List<Label> = [], too_wide: Map<(Kind, (Int, Int)), F64> = Map() }
 
+spec fn are_apart(labels: [Label]) -> Bool {
+  every later in 0..labels.size {
+    every earlier in 0..later { not labels[earlier].area.overlaps(labels[later].area) }
+  }
+}
+
+spec fn is_printed(words: Str, kind: Kind, labels: [Label]) -> Bool {
+  any label in labels { label.words == words and label.kind == kind }
+}
+
+spec fn qualifies(dot: Dot) -> Bool { dot.name.size > 0 and dot.magnitude <= 2000 }
+
+// How many of the dots before this one qualify for a name. A chart has the brightest first.
+spec fn rank_of(at: Int, dots: [Dot]) -> Int {
+  require 0 <= at <= dots.size
+
+  dots[..at].count(dot => qualifies(dot))
+}
+
 // The names that are promised choose first, since a number fits in a smaller gap. The numbers are
 // next, those of heaps last. Then figures and the other stars take what room is left.
 pub fn place(plotted: Chart, entries: [Entry] = []) -> List<Label> {
+  claim are_apart(result)
+  claim every entry in entries { is_printed(number_of(entry), :target, result) }
+  claim every at, dot in plotted.dots {
+    if qualifies(dot) and rank_of(at, plotted.dots) < 20 and letters_in(dot.name) <= 20 {
+      is_printed(dot.name, :star, result)
+    }
+  }
+
   (spots, names) = star_names(plotted.dots, entries)
   (figure_spots, figures) = owners.of_figures(plotted.drawings)
   numbers = List.filled_by(entries.size, at => Request {
-    words: "{entries[at].number}",
+    words: number_of(entries[at]),
     kind: :target,
     owner: owners.single(spots, at),
     standoff: standoff(entries[at], entries),
@@ -87,9 +114,26 @@ pub fn place(plotted: Chart, entries: [Entry] = []) -> List<Label> {
 // Returns all that a star's name or a number could be taken for, starting with the targets' marks,
 // and the stars' names in the order of their dots.
 fn star_names(dots: [Dot], entries: [Entry]) -> (List<Spot>, List<Request>) {
+  claim every at, dot in dots {
+    if qualifies(dot) {
+      result.1.get(rank_of(at, dots)) is some(name)
+        and name.words == dot.name
+        and name.kind == :star
+    }
+  }
+
   var spots = entries.map(entry => Spot { point: entry.point, radius: marks.radius })
   var names = List<Request>()
-  for dot in dots {
+  for done, dot in dots {
+    invariant names.size == rank_of(done, dots)
+    invariant every at in 0..done {
+      if qualifies(dots[at]) {
+        names.get(rank_of(at, dots)) is some(name)
+          and name.words == dots[at].name
+          and name.kind == :star
+      }
+    }
+
     if dot.magnitude > faintest_avoided { continue }
     spots.push(Spot { point: dot.point, radius: dot.radius(), is_solid: true })
     if dot.name.is_empty() or dot.magnitude > faintest_named { continue }
@@ -118,6 +162,8 @@ fn ink_of(dots: [Dot], figure_spots: [Spot], promised: [Request]) -> InkMap {
   map
 }
 
+fn number_of(entry: Entry) -> Text { "{entry.number}" }
+
 fn letters_in(name: Str) -> Int {
   unicode.nfc(name).char_list().count(letter => unicode.is_letter(letter))
 }
@@ -131,6 +177,9 @@ fn standoff(entry: Entry, entries: [Entry]) -> F64 {
 
 // A large catalog has thousands of names that can't fit, so a search that's failed isn't repeated.
 fn Room.offer(edit self, request: Request, spots: [Spot]) {
+  claim if are_apart(old @labels) { are_apart(@labels) }
+  claim every label in old @labels { is_printed(label.words, label.kind, @labels) }
+
   origin = (request.kind, request.owner.anchor.point.square(1.0))
   width = lettering.width(request.words, request.kind.size)
   if @too_wide.get(origin) is some(failed) and width >= failed { return }
@@ -142,6 +191,10 @@ fn Room.offer(edit self, request: Request, spots: [Spot]) {
 
 // Words that fit nowhere in the sky are set smaller until they do.
 fn Room.insist(edit self, request: Request, spots: [Spot]) {
+  claim if are_apart(old @labels) { are_apart(@labels) }
+  claim every label in old @labels { is_printed(label.words, label.kind, @labels) }
+  claim is_printed(request.words, request.kind, @labels)
+
   var size = request.kind.size
   loop {
     if @find(request, size, spots, :utmost) is some(label) { return @add(label) }
@@ -155,9 +208,22 @@ fn Room.add(edit self, take label: Label) {
   @labels.push(label)
 }
 
+// The label is clear of the others, and either has a line to its owner or is plainly that owner's.
+spec fn is_fit_for(label: Label, request: Request, spots: [Spot], others: [Label]) -> Bool {
+  label.words == request.words
+    and label.kind == request.kind
+    and (every other in others { not other.area.overlaps(label.area) })
+    and match label.leader {
+      some(line) => identical(line.to, request.owner.anchor.point)
+      none => request.owner.is_plain(label.area, spots)
+    }
+}
+
 // Tries ever wider rings around the owner, and returns the place that costs least. Each ring starts
 // on the side away from the pole, so of equal places, the one below the owner wins.
 fn Room.find(self, request: Request, size: F64, spots: [Spot], effort: Effort) -> Label? {
+  claim if result is some(label) { is_fit_for(label, request, spots, @labels) }
+
   (width, height) = (lettering.width(request.words, size) + word_gap, lettering.height(size))
   anchor = request.owner.anchor
   outward = anchor.point.turn().to_radians()
@@ -165,6 +231,8 @@ fn Room.find(self, request: Request, size: F64, spots: [Spot], effort: Effort) -
 
   var best: Label? = none, lowest = effort.budget
   for (distance, offset) in rings {
+    invariant if best is some(label) { is_fit_for(label, request, spots, @labels) }
+
     if distance > effort.reach or distance - request.standoff >= lowest { break }
     travel = (distance - request.standoff).abs()
     middle = Point {

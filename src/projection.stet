@@ -65,8 +65,18 @@ pub fn Projection.rises(self, position: Position) -> Bool {
 
 // Returns the degrees above the horizon at the meridian, to the nearest whole one, with halves up.
 pub fn Projection.greatest_height(self, position: Position) -> Int {
+  claim if position.is_on_sky() {
+    (F64(result) - (90.0 - (@latitude - position.declination).abs())).abs() <= 0.5 + 1e-9
+  }
+
+  // No target that rises is said to be below the horizon, or past the zenith.
+  claim if position.is_on_sky() and @rises(position) { 0 <= result <= 90 }
+
   height = 90.0 - (@latitude - position.declination).abs()
-  (height + 0.5 + rounding_margin).floor().to_int() else panic("the position is on the sky")
+  prove if @rises(position) { 0.0 <= height <= 90.0 }
+  rounded = (height + 0.5 + rounding_margin).floor()
+  prove if 0.0 <= height <= 90.0 { 0.0 <= rounded <= 90.0 }
+  rounded.to_int() else panic("the position is on the sky")
 }
 
 // Returns how far the horizon is from the center, at an angle on the cover.

@@ -30,6 +30,16 @@ pub fn enter(targets: [Target], view: Projection, meeting: Meeting) -> List<Entr
     }
   }
 
+  // Its height is its greatest, and its date is the division at the hour's tick when it's there.
+  spec hour_mark = dials.hour_angle(F64(meeting.hour), meeting.longitude, meeting.offset)
+  claim every at, target in targets {
+    if result[at] is some(entry) {
+      entry.height == view.greatest_height(target.position)
+        and entry.date
+          == calendar.rim_days()[dials.day_at(hour_mark - target.position.right_ascension)]
+    }
+  }
+
   days = calendar.rim_days()
   tick = dials.hour_angle(F64(meeting.hour), meeting.longitude, meeting.offset)
   var entries = List<Entry?>(), risen = 0
