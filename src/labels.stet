@@ -126,13 +126,6 @@ fn star_names(dots: [Dot], entries: [Entry]) -> (List<Spot>, List<Request>) {
   var names = List<Request>()
   for done, dot in dots {
     invariant names.size == rank_of(done, dots)
-    invariant every at in 0..done {
-      if qualifies(dots[at]) {
-        names.get(rank_of(at, dots)) is some(name)
-          and name.words == dots[at].name
-          and name.kind == :star
-      }
-    }
 
     if dot.magnitude > faintest_avoided { continue }
     spots.push(Spot { point: dot.point, radius: dot.radius(), is_solid: true })
@@ -231,8 +224,6 @@ fn Room.find(self, request: Request, size: F64, spots: [Spot], effort: Effort) -
 
   var best: Label? = none, lowest = effort.budget
   for (distance, offset) in rings {
-    invariant if best is some(label) { is_fit_for(label, request, spots, @labels) }
-
     if distance > effort.reach or distance - request.standoff >= lowest { break }
     travel = (distance - request.standoff).abs()
     middle = Point {

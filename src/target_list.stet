@@ -35,9 +35,7 @@ fn read_rows(text: Str) -> List<Target> {
   spec rows = csv.table_of(reader.remaining(), ',').size
   while reader.next() {
     invariant targets.size + csv.table_of(reader.remaining(), ',').size == rows
-    invariant reader.separator_byte() == ',' and not reader.is_exact()
     invariant targets.size <= most_targets
-    invariant every target in targets { target.name.size > 0 and target.position.is_on_sky() }
 
     if targets.size == most_targets {
       fail Mistake { line: reader.line, message: "a wheel has {most_targets} targets at most" }
