@@ -10,8 +10,8 @@ pub table Ink | covering: F64 | crossing: F64 {
   blank       | 0.0           | 0.0
   faint       | 0.0           | 0.1
   leader      | 30.0          | 0.5
-  bright      | 25.0          | 1.5
-  owner       | 50.0          | 1.5
+  bright      | 200.0         | 1.5
+  owner       | 300.0         | 1.5
   writing     | 1000.0        | 5.0
 }
 
@@ -19,6 +19,9 @@ pub table Ink | covering: F64 | crossing: F64 {
 // little, but never so much in all that a name is left off.
 const clutter_cost = 0.25
 const most_clutter = 6.0
+
+// In a huge heap a number has to lie across leaders, and the fewer there are, the better it reads.
+const tangle_cost = 2.0
 
 // The map has square cells of this many millimeters, and reaches a little beyond the sky.
 const cell_size = 0.5
@@ -65,18 +68,19 @@ fn InkMap.add(edit self, point: Point, ink: Ink) {
 
 // Returns none if it would cost the budget or more.
 pub fn InkMap.cost_of_covering(self, area: Footprint, budget: F64) -> F64? {
-  var worst = 0.0, clutter = 0.0
+  var worst = 0.0, clutter = 0.0, tangle = 0.0
   downs = steps(area.half_height)
   for right in steps(area.half_width) {
     for down in downs {
       ink = @at(area.point(right, down))
       worst = max(worst, ink.covering)
       if ink == :faint { clutter = min(clutter + clutter_cost, most_clutter) }
-      if worst + clutter >= budget { return none }
+      if ink == :leader { tangle += tangle_cost }
+      if worst + clutter + tangle >= budget { return none }
     }
   }
 
-  worst + clutter
+  worst + clutter + tangle
 }
 
 pub fn InkMap.cost_of_crossing(self, from: Point, to: Point) -> F64 {

@@ -35,7 +35,7 @@ const most_letters = 20
 
 // How far a label may go from its owner, in millimeters, and the most that its place may cost.
 table Effort | reach: F64       | budget: F64 {
-  modest     | 18.0             | Ink.bright.covering
+  modest     | 18.0             | 25.0
   utmost     | 2.0 * sky_radius | Ink.writing.covering
 }
 

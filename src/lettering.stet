@@ -31,9 +31,10 @@ pub fn fit(words: Str, room: F64, largest: F64, smallest: F64) -> (Text, F64) {
   size = min(largest, room / width(words, 1.0))
   if size >= smallest { return (words, size) }
 
-  var kept = ""
+  var kept = "", used = width("…", smallest)
   for letter in unicode.graphemes(words) {
-    if width("{kept}{letter}…", smallest) > room { break }
+    used += width(letter, smallest)
+    if used > room { break }
     kept.add(letter)
   }
 

@@ -193,6 +193,12 @@ test "120 targets in one place are all numbered, even at the pole or the edge" {
     checked(example_sky(), 51.45, listed: List.filled_by(120, at => target(at, 187.0, declination)))
   expect printed.layer("target-numbers")
     .all(text => text.outlines is [:writing(_, _, size)] and size == 2.0)
+
+  // Pale writing can't be read on a white dot.
+  for dot in printed.layer("stars") {
+    [:circle(center, radius)] = dot.outlines else panic("a star is a circle")
+    expect radius < 0.35 or not all_writing(printed).any(text => covers(text, center))
+  }
 }
 
 test "at 51.45° north, Bellatrix, Auriga and Aldebaran are all named, with every other figure" {
