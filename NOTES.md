@@ -5,6 +5,10 @@
   keeps the hub, which from London hides 6 degrees around the pole. So a target there, such as
   NGC 188, has its mark, date and key entry like any other, but the window only shows its number.
   The key could say which targets those are.
+- **How large a heap has to read well?** The 16 Messier galaxies of Virgo do. With several dozen
+  targets in one spot, every number is still printed apart and joined to its mark, but lines cross
+  numbers and nearby names. One list of numbers on a single line would be clearer, though it
+  wouldn't say which mark is which.
 
 ## Rules that must always hold
 1. When I line up a date with an hour, the window shows the stars that are above my horizon then,
@@ -36,6 +40,13 @@
 - A figure's stars count toward a patch's number if they're among its brightest.
 - A figure's star that never rises is dropped, and its line is drawn as far as the edge of the sky.
 - Figures, and the other named stars of magnitude 2 or brighter, are labeled where there's room.
+- Writing also gets a line when its owner is only narrowly the nearest, when something else is
+  nearer to its letters, or when it's more than 3 mm from its owner. A line ends at the owner's
+  center, or on a part of a figure that's clear of other figures if it has one.
+- A number, or one of the 20 names, lies across a dot or a line if there's no better place. It's set
+  smaller only if it fits nowhere in the sky. Spaces, digits and punctuation don't count as letters.
+- In the key, a long name shrinks from 2.6 mm to 2.1 mm before it's cut short. There's a key even if
+  no target rises.
 - Star names in the figures file match whatever their case, so `q Car` and `Q Car` can't be told
   apart. If a list has both `ra` and `ra_deg`, `ra` is used. A list with no stars or no targets is a
   mistake, and so is a line of any list that isn't UTF-8.
@@ -54,6 +65,6 @@
 - A list that's in the place of any of the three sheets is refused as a bad option, even in a run
   that makes no key.
 - A run replaces the sheets in its folder, and removes an old key if it has no targets. It stops if
-  any of the three is a symbolic link. If there's no room for the new sheets beside the old ones,
-  the old ones stay. A run that's killed, or whose disk breaks, may leave hidden drafts and no cover
-  or key, until the next run.
+  any of the three is a symbolic link or a folder. If there's no room for the new sheets beside the
+  old ones, the old ones stay. A run that's killed, or whose disk breaks, may leave hidden drafts
+  and no cover or key, until the next run.

@@ -1,18 +1,20 @@
 # Turning Star Wheel
 
 Makes a cardboard sky finder for one town, as two SVG discs. `stars.svg` has the stars inside a rim
-of dates. `cover.svg` has a ring of hours, and a window cut to the local horizon.
+of dates. `cover.svg` has a ring of hours, and a window cut to the local horizon. With a
+list of targets, a third sheet, `key.svg`, says what each is and when to see it.
 
 Build it with `stet build`, and then give it a star list, or ask for an invented sky:
 
     tmp/main --latitude 51.45 --longitude -2.59 --zone Europe/London --town Bristol \
-      --stars example/stars.csv --figures example/figures.txt --out tmp/bristol
+      --stars example/stars.csv --figures example/figures.txt \
+      --targets example/targets.csv --hour 21 --out tmp/bristol
 
     tmp/main --latitude -33.87 --longitude 151.21 --zone +10 --invent 7 --out tmp/invented
 
 South and west are negative. A named zone with summer time gets a second row of hours.
 
-Print both sheets at the same scale, on A4 or US Letter, and glue them to cardboard. Cut along the
+Print both discs at the same scale, on A4 or US Letter, and glue them to cardboard. Cut along the
 red lines, and pin the cover on top. Then turn it until the hour meets the date, and hold the
 direction that you face at the bottom. After midnight, keep to the evening's date.
 
@@ -31,18 +33,41 @@ Each line of the figures file is one stroke of the pen. Lines with the same name
     Cygnus: Deneb, Sadr, Albireo
     Cygnus: Fawaris, Sadr, Aljanah
 
-The files in example/ are a rough list of bright stars, to try it with. They weren't checked
-against a catalog, so use a real one for a wheel that you hand out.
+The target list is like the star list, with `kind` in place of `mag`. It has up to 120 rows, and
+each needs a `name` of one line.
+
+| Kind | Its mark |
+|-|-|
+| `galaxy` | an oval |
+| `cluster` | a circle |
+| `nebula` | a square |
+| `double` | a four-pointed star |
+| `other` | a triangle |
+
+The files in example/ are rough lists of bright stars and targets, to try it with. They weren't
+checked against a catalog, so use a real one for a wheel that you hand out.
 
 Stars that never rise are dropped. Then each 8 mm square of the disc keeps its 6 brightest stars,
 or as many as `--per-patch` says, along with any that belong to a figure.
 
+Targets that rise are numbered in the list's order, and are never thinned. Each is printed with its
+greatest height, and the date on which it gets there at `--hour`. That's a whole hour from 0 to 23
+on the outer row, and 21 by default. Daylight is ignored. A run without `--targets` removes an old
+key.
+
+    7. Orion Nebula (nebula): 33° high on 31 January
+    Omega Centauri (cluster): never rises
+
+A name or number that could be taken for a neighbor's is joined to its owner by a thin line. Read a
+number with the pin above it. Every number is printed, and so are the 20 brightest stars' names if
+they have 20 letters at most. Other names are left off if there's no room.
+
 The exit code is 1 for a mistake in a list, 2 for a bad option or a file that can't be read, and 3
-if the discs couldn't be saved.
+if the sheets couldn't be saved.
 
 ## What's proved, and what's tested
-The proofs cover every input for which the code gives an answer. They stop at the chart and the list
-of days, so all that turns those into SVG is only tested.
+The proofs cover every input for which the code gives an answer. They stop at the chart, the list of
+days, the targets' entries and the labels, so all that turns those into SVG or text is only tested.
 
 Proved:
 - The rim's list of days has exactly 365, in calendar order, with the right number in each month.
@@ -60,6 +85,21 @@ Proved:
 - A star that rises is only left out if its 8 mm square keeps its full number of stars that are at
   least as bright, and then any fainter star there is a figure's. No square keeps more than that
   number besides figures' stars. Which of two equally bright stars stays is only tested.
+- A target list that's accepted gives one target for each row, from 1 to 120 of them, each with a
+  name and with its coordinates in range. Reading its kind, and the rule of one line, are only
+  tested.
+- Just the targets that rise get an entry. They're numbered from 1 in the list's order, each with
+  its own name, kind and place. A height is within half a degree of the textbook's, and a date's
+  division is within half a division of the hour's tick when the disc is turned by the target's
+  right ascension, both give or take a billionth of a degree. That the target is then highest, and
+  which way a half or a border goes, are only tested.
+- Every entry's number gets a label. So do the first 20 dots on the chart that have a name and are
+  of magnitude 2 or brighter, if they have 20 letters at most. That the chart lists the brightest
+  first, and that the search for room always ends, are only tested.
+
+Checked as each label is placed, with a proof that the check isn't skipped: it overlaps no other
+label, and it either has a line to its owner or is plainly nearest to that owner. The measuring that
+those checks rely on is only tested, and so is giving each label the right owner.
 
 Only tested, by reading the SVG back and measuring it:
 - The window shows the stars that are up, except behind the pin's hub and its bridge. One test
@@ -71,12 +111,18 @@ Only tested, by reading the SVG back and measuring it:
 - Both discs have one center, and a scale in true millimeters.
 - Every dot, line and name of the chart is on the disc, and stands out from the paint beneath it.
   The width of writing is estimated, since the font depends on the printer.
+- Each name and number is nearest to its owner or joined to it, and none overlaps another, leaves
+  the sky or lies under the hub. The tests include 120 targets in one place.
+- Each line of the key leads by its number to the right mark, and lining up its date with the hour
+  puts that mark on the meridian, to within half a division.
+- The key holds 120 targets with nothing overlapping, however long their names.
+- Targets change neither the stars nor the cover. The code that plots stars is never given them.
 
 Also only tested:
 - Lining up a date and an hour turns the sky to within a degree (4 minutes) of the textbook formula,
   from 18:00 to 06:00 in the years 2025 to 2050.
 - Reading the options, time zones and figures file, placing names, and inventing a sky.
-- A run that fails partway, or two runs at once, never leave discs from two different wheels. A full
-  disk leaves the old wheel as it was.
+- A run that fails partway, or two runs at once, never leave sheets from two different wheels. A
+  full disk leaves the old wheel as it was.
 
-Checked on every run: the latitude, longitude, zone and `--per-patch` are in range.
+Checked on every run: the latitude, longitude, zone, `--hour` and `--per-patch` are in range.
