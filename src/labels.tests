@@ -1,4 +1,5 @@
 import ./chart { Drawing }
+import ./printout
 import ./window
 
 fn dot(name: Str, x: F64, y: F64, magnitude: Magnitude = 1000) -> Dot {
@@ -45,10 +46,9 @@ test "in a crowd, no name lies on another" (offsets: [(Offset, Offset); 12]) {
   labels = labels_for(offsets.map(((x, y)) => dot("Arcturus", F64(x), 50.0 + F64(y))))
   for at, label in labels {
     for other in labels[..at] {
-      (across, down) = (
-        label.area.middle.x - other.area.middle.x,
-        label.area.middle.radius() - other.area.middle.radius(),
-      )
+      (a, b) = (label.area.middle, other.area.middle)
+      across = printout.degrees_apart(a, b).to_radians() * min(a.radius(), b.radius())
+      down = a.radius() - b.radius()
       expect across.abs() > 7.0 or down.abs() > 1.5
     }
   }
