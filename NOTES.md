@@ -1,21 +1,18 @@
 # Notes
 
 ## Open questions about the spec
-- **What of a target under the hub?** The ticket wants each target shown at its highest, and also
-  keeps the hub, which from London hides 6 degrees around the pole. So a target there, such as
-  NGC 188, has its mark, date and key entry like any other, but the window only shows its number.
-  The key could say which targets those are.
-- **How large a heap has to read well?** The 16 Messier galaxies of Virgo do. With several dozen
-  targets in one spot, every number is still printed apart and joined to its mark, but lines cross
-  numbers and nearby names. One list of numbers on a single line would be clearer, though it
-  wouldn't say which mark is which.
+- **Should `--faintest` take a figure's faint stars too?** The ticket says that stars fainter than
+  MAG are thinned, and makes no exception. But SPEC.md and rule 3 say that thinning never takes a
+  figure's star, and the ticket doesn't lift that. So such a star stays, with its lines, and counts
+  as plotted. To be rid of one, take it out of the figures file.
 
 ## Rules that must always hold
 1. When I line up a date with an hour, the window shows the stars that are above my horizon then,
    the right way round, in either hemisphere, apart from those behind the hub and its bridge.
 2. The date rim has exactly 365 divisions, in order, with the right number in each month.
-3. Thinning never takes a star of a constellation figure.
-4. Thinning takes a patch's fainter stars first, and takes nothing from a patch that isn't crowded.
+3. Thinning never takes a star of a constellation figure, even one that's fainter than `--faintest`.
+4. Thinning takes a patch's fainter stars first. It takes every star that's fainter than
+   `--faintest`, except a figure's, and nothing else from a patch that isn't crowded.
 5. A star that never rises here isn't on my chart, and any other is, unless it was thinned.
 6. My two discs have the same center and scale.
 7. A mistake in my star list or target list is reported with its line, and never plotted or skipped.
@@ -29,6 +26,8 @@
 11. No writing on the star disc overlaps other writing, leaves the sky or lies under the hub.
 12. Every target's number is printed. So are the names of the 20 brightest plotted stars that have a
     name and are of magnitude 2 or brighter, if they have 20 letters at most.
+13. `--faintest` never costs me a star of that magnitude or brighter, and never adds a star.
+14. Without `--faintest`, no star is thinned just for being faint.
 
 ## Other rules
 - The wheel has no 29 February. Use the line between 28 February and 1 March.
@@ -37,6 +36,8 @@
 - "Fainter first" holds within each square, so a faint star in an empty square stays while a
   brighter one in a crowded square may go.
 - Magnitudes are compared to a thousandth. Of equally bright stars, the earlier in the list stays.
+- `--faintest` is rounded to a thousandth too, but only after its range is checked, so 30.0004 is a
+  bad option.
 - A figure's stars count toward a patch's number if they're among its brightest.
 - A figure's star that never rises is dropped, and its line is drawn as far as the edge of the sky.
 - Figures, and the other named stars of magnitude 2 or brighter, are labeled where there's room.
