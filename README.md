@@ -62,6 +62,12 @@ A name or number that could be taken for a neighbor's is joined to its owner by 
 number with the pin above it. Every number is printed, and so are the 20 brightest stars' names if
 they have 20 letters at most. Other names are left off if there's no room.
 
+Targets have two limits:
+- The cover's hub hides the sky around the pole, about 6 degrees of it from London. A target there,
+  such as NGC 188, keeps its mark, number and key entry like any other, but the hub covers its mark.
+- The 16 Messier galaxies of Virgo read well, but in a much larger heap, lines may cross writing.
+  Every number is still printed, and joined to its mark.
+
 The exit code is 1 for a mistake in a list, 2 for a bad option or a file that can't be read, and 3
 if the sheets couldn't be saved.
 
