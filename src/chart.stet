@@ -64,7 +64,12 @@ spec fn was_crowded_out(
     }
 }
 
-pub fn plot(heavens: Sky, view: Projection, per_patch: thinning.Limit) -> Chart {
+pub fn plot(
+  heavens: Sky,
+  view: Projection,
+  per_patch: thinning.Limit,
+  faintest: Magnitude = sky.faintest_possible,
+) -> Chart {
   // Each dot is a star that rises, with that star's name, place and brightness.
   claim every dot in result.dots {
     heavens.stars.get(dot.star) is some(star)
@@ -86,9 +91,16 @@ pub fn plot(heavens: Sky, view: Projection, per_patch: thinning.Limit) -> Chart 
     }
   }
 
-  // Any other star that rises is plotted too, unless it was crowded out.
+  // No other star is plotted if it's too faint.
+  claim every dot in result.dots {
+    dot.magnitude <= faintest or is_in_figure(dot.star, heavens.figures)
+  }
+
+  // A star that rises and is bright enough is plotted, unless it was crowded out.
   claim every index, star in heavens.stars {
-    if view.rises(star.position) and not is_plotted(index, result.dots) {
+    if view.rises(star.position)
+        and star.magnitude <= faintest
+        and not is_plotted(index, result.dots) {
       was_crowded_out(star, square_of(view.place(star.position)), result.dots, heavens, per_patch)
     }
   }
@@ -110,7 +122,9 @@ pub fn plot(heavens: Sky, view: Projection, per_patch: thinning.Limit) -> Chart 
     thinned.kept.has(candidate) or thinned.removed.has(candidate)
   }
 
-  dots = thinned.kept.map(kept => {
+  // Faint stars go last, so that they can't change which of the others stay.
+  shown = thinning.drop_faint(thinned.kept, faintest)
+  dots = shown.map(kept => {
     star = heavens.stars[kept.star]
     Dot {
       star: kept.star,
@@ -121,14 +135,14 @@ pub fn plot(heavens: Sky, view: Projection, per_patch: thinning.Limit) -> Chart 
   })
 
   // What thinning claims of the stars that it keeps is then true of their dots.
-  prove every at, kept in thinned.kept { stands_for(dots[at], kept, heavens.figures) }
-  proof counts_carry_over(dots, thinned.kept, heavens.figures)
+  prove every at, kept in shown { stands_for(dots[at], kept, heavens.figures) }
+  proof counts_carry_over(dots, shown, heavens.figures)
 
   Chart {
     dots,
     drawings: heavens.figures.filter_map(figure => draw(figure, heavens.stars, view)),
     never_rise: heavens.stars.size - candidates.size,
-    thinned: thinned.removed.size,
+    thinned: candidates.size - shown.size,
   }
 }
 

@@ -25,6 +25,26 @@ test "stars are dropped or thinned, and each is counted once" {
   expect (chart.never_rise, chart.thinned) == (1, 1)
 }
 
+test "faint stars are thinned even where there's room, but not a figure's" {
+  stars: List<Star> = [
+    star("faint, and hidden", 96.0, -52.7, 6000),
+    star("faint", 0.0, 20.0, 4501),
+    star("at the limit", 90.0, 20.0, 4500),
+    star("faint, in a figure", 180.0, 20.0, 6000),
+    star("bright, in a figure", 200.0, 20.0, 1000),
+  ]
+  heavens = Sky { stars, figures: [Figure { name: "Pair", strokes: [[3, 4]] }] }
+  chart = plot(heavens, london, 6, 4500)
+  expect chart.dots.map(dot => dot.name)
+    == ["bright, in a figure", "at the limit", "faint, in a figure"]
+  expect (chart.never_rise, chart.thinned) == (1, 1)
+  expect chart.drawings == plot(heavens, london, 6).drawings
+}
+
+test "with no limit, even the faintest possible star is plotted" {
+  expect plot(Sky { stars: [star("", 0.0, 20.0, 30_000)] }, london, 1).dots.size == 1
+}
+
 test "a figure's line runs from star to star" {
   chart = plot(joined([star("a", 350.0, 10.0), star("b", 20.0, 30.0)]), london, 1)
   [curve] = chart.drawings[0].curves else panic("one line is one curve")
@@ -118,6 +138,29 @@ test "every figure star that rises is plotted, and no star that doesn't rise" (
       expect is_plotted
     }
   }
+}
+
+// These have so few places and magnitudes that crowds and ties are common.
+data Neighbor { place: OneOfFour, magnitude: OneOfFour, is_in_figure: Bool }
+
+test "a limit takes just the fainter stars outside figures, and moves them to the thinned" (
+  neighbors: List<Neighbor>,
+  room: OneOfFour,
+  faintest: OneOfFour,
+) {
+  var heavens = Sky { stars: [] }
+  for index, neighbor in neighbors {
+    // The first place never rises.
+    heavens.stars.push(star("", 0.0, F64(40 * neighbor.place - 60), neighbor.magnitude))
+    if neighbor.is_in_figure {
+      heavens.figures.push(Figure { name: "", strokes: [[index]] })
+    }
+  }
+
+  full = plot(heavens, london, 1 + room)
+  dots = full.dots.filter(dot => dot.magnitude <= faintest or neighbors[dot.star].is_in_figure)
+  expect plot(heavens, london, 1 + room, faintest)
+    == Chart { ..full, dots, thinned: full.thinned + full.dots.size - dots.size }
 }
 
 test "a brighter star never has a smaller dot" (a: Magnitude, b: Magnitude) {

@@ -10,6 +10,9 @@ pub spec fn Position.is_on_sky(self) -> Bool {
 // A magnitude in thousandths. A larger one is fainter.
 pub type Magnitude = Int where -30_000 <= it <= 30_000
 
+// No star is fainter than this.
+pub const faintest_possible: Magnitude = 30_000
+
 // The name is empty if the star has none.
 pub data Star { name: Text, position: Position, magnitude: Magnitude }
 

@@ -1,4 +1,4 @@
-// Decides which stars to leave out of crowded patches.
+// Decides which stars to leave out, because their patch is crowded or they're too faint to see.
 
 import ./sky { Magnitude }
 
@@ -76,4 +76,9 @@ pub fn thin(candidates: [Candidate], limit: Limit) -> Thinned {
   }
 
   Thinned { kept, removed }
+}
+
+// Keeps the stars of magnitude `faintest` or brighter, and all the stars of figures, in order.
+pub fn drop_faint(stars: [Candidate], faintest: Magnitude) -> List<Candidate> {
+  stars.filter(star => star.magnitude <= faintest or star.is_in_figure)
 }
