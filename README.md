@@ -50,6 +50,11 @@ checked against a catalog, so use a real one for a wheel that you hand out.
 Stars that never rise are dropped. Then each 8 mm square of the disc keeps its 6 brightest stars,
 or as many as `--per-patch` says, along with any that belong to a figure.
 
+To suit a town's sky, `--faintest 4.5` also thins the stars that are fainter than magnitude 4.5,
+even where there's room. It takes a number from -30 to 30, and works with a list or an invented sky.
+A star of exactly that magnitude, to a thousandth, isn't fainter. A figure's stars stay however
+faint they are, so that the figure is whole. Targets, the key and the cover aren't affected.
+
 Targets that rise are numbered in the list's order, and are never thinned. Each is printed with its
 greatest height, and the date on which it gets there at `--hour`. That's a whole hour from 0 to 23
 on the outer row, and 21 by default. Daylight is ignored. A run without `--targets` removes an old

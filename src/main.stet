@@ -14,7 +14,7 @@ import ./figure_list
 import ./invented
 import ./key
 import ./projection { Projection }
-import ./sky { Sky, Target }
+import ./sky { Magnitude, Sky, Target }
 import ./star_disc
 import ./star_list { Mistake }
 import ./target_list
@@ -31,6 +31,7 @@ data Options {
   figures: cli.File?,  // constellations, in lines such as "Lyra: Vega, Sheliak, Sulafat"
   invent: Int?,  // make up a sky from this number, in place of --stars
   per_patch: thinning.Limit = 6,  // how many stars an 8 mm square holds before it's thinned
+  faintest: Faintest?,  // thin all stars fainter than this magnitude, except those of figures
   targets: cli.File?,  // a CSV list of things to see, with name, kind, ra and dec
   hour: targets.Hour?,  // when you meet to see the targets, in standard time (default: 21)
   out: cli.File,  // the folder for stars.svg, cover.svg and key.svg
@@ -42,9 +43,12 @@ Options is cli.Cli {
   zone as "--zone ZONE",
   town as "--town NAME",
   invent as "--invent SEED",
+  faintest as "--faintest MAG",
   hour as "--hour H",
   out as "--out DIR"
 }
+
+type Faintest = F64 where -30.0 <= it <= 30.0, "has to be a number from -30 to 30"
 
 const default_hour: targets.Hour = 21
 
@@ -73,7 +77,7 @@ fn run(options: Options) {
   town = find_town(options)
   meeting = find_meeting(options, town)
   view = Projection { latitude: town.latitude }
-  plotted = chart.plot(find_sky(options), view, options.per_patch)
+  plotted = chart.plot(find_sky(options), view, options.per_patch, find_faintest(options))
   listed = find_targets(options)
   entries = targets.enter(listed, view, meeting)
   for list in [options.stars, options.figures, options.targets] {
@@ -124,6 +128,11 @@ fn find_meeting(options: Options, town: Town) -> Meeting {
     longitude: town.longitude,
     offset: town.clocks.standard,
   }
+}
+
+fn find_faintest(options: Options) -> Magnitude {
+  number = options.faintest else return sky.faintest_possible
+  sky.to_magnitude(number) else panic("it's from -30 to 30")
 }
 
 fn find_targets(options: Options) -> List<Target> {

@@ -483,3 +483,153 @@ test "a target's mark is where a star in its place would be, and moves no star" 
     }
   })
 }
+
+const bristol = "--latitude 51.45 --longitude -2.59 --zone +0"
+
+fn run_with_stars(options: Str, list: Str) -> CommandResult {
+  scenarios.write_file("stars", list)
+  run_command("{bristol} --stars stars {options} --out o")
+}
+
+fn saved_star_names() -> List<Text> {
+  printout.read(saved("o/stars.svg")).layer("stars").map(dot => dot.words)
+}
+
+test "--faintest thins the faint stars that rise, and the others count as never rising"
+    with scenarios {
+  list = """
+    name,ra_deg,dec,mag
+    Vega,279.23,38.78,0.0
+    Deneb,310.36,45.28,1.3
+    Altair,297.7,8.87,0.8
+    Alcor,201.31,54.99,4.0
+    51 Pegasi,344.37,20.77,5.5
+    61 Cygni,316.72,38.75,5.2
+    Canopus,95.99,-52.7,-0.7
+    Sigma Octantis,317.2,-88.96,5.4
+    """
+  with_tool(() => {
+    scenarios.write_file("figures", "Summer Triangle: Vega, Deneb, Altair, Vega\n")
+    expect run_with_stars("--figures figures --faintest 4.5", list) == CommandResult {
+      stdout: "Plotted 4 stars and 1 figure. Left out: 2 never rising, 2 thinned.\n",
+    }
+
+    expect saved_star_names() == ["Vega", "Altair", "Deneb", "Alcor"]
+  })
+}
+
+test "--faintest leaves a figure its faint stars" with scenarios {
+  with_tool(() => {
+    expect run_with_stars("--figures figures --faintest 2", star_csv).stdout
+      == "Plotted 1 star and 1 figure. Left out: 1 never rising, 1 thinned.\n"
+    expect saved_star_names() == ["Alcor"]
+  })
+}
+
+test "--faintest and the stars are both rounded to a thousandth" with scenarios {
+  list = """
+    name,ra_deg,dec,mag
+    Under,0,20,4.499
+    Exact,70,20,4.5
+    Rounds down,140,20,4.5004
+    Rounds up,210,20,4.5006
+    Over,280,20,4.501
+    """
+  with_tool(() => {
+    expect run_with_stars("--faintest {each("4.5", "4.4996", "4.5004")}", list).stdout
+      == "Plotted 3 stars and 0 figures. Left out: 0 never rising, 2 thinned.\n"
+    expect saved_star_names() == ["Under", "Exact", "Rounds down"]
+  })
+}
+
+// 1.001 * 1000 is just under 1001 as a float.
+test "a star of exactly --faintest stays, across the whole range" with scenarios {
+  magnitude = each("-30", "-1.001", "0", "1.001", "4.0005", "30")
+  with_tool(() => {
+    expect run_with_stars("--faintest {magnitude}", "ra,dec,mag\n0,20,{magnitude}").stdout
+      == "Plotted 1 star and 0 figures. Left out: 0 never rising, 0 thinned.\n"
+  })
+}
+
+test "without --faintest, no star is too faint" with scenarios {
+  with_tool(() => {
+    expect run_with_stars("", "ra,dec,mag\n0,20,30").stdout
+      == "Plotted 1 star and 0 figures. Left out: 0 never rising, 0 thinned.\n"
+  })
+}
+
+test "--per-patch applies along with --faintest" with scenarios {
+  list = """
+    name,ra_deg,dec,mag
+    Pleione,57.3,24.14,5.1
+    Alcyone,56.87,24.1,2.9
+    Atlas,57.29,24.05,3.6
+    Electra,56.22,24.11,3.7
+    51 Pegasi,344.37,20.77,5.5
+    Vega,279.23,38.78,0.0
+    """
+  with_tool(() => {
+    expect run_with_stars("--per-patch 2 --faintest 4", list).stdout
+      == "Plotted 3 stars and 0 figures. Left out: 0 never rising, 3 thinned.\n"
+    expect saved_star_names() == ["Vega", "Alcyone", "Atlas"]
+  })
+}
+
+test "--faintest may leave no star, and changes no target, key or cover" with scenarios {
+  list = """
+    name,ra_deg,dec,mag
+    Vega,279.23,38.78,0.0
+    Deneb,310.36,45.28,1.3
+    Canopus,95.99,-52.7,-0.7
+    """
+  with_tool(() => {
+    scenarios.write_file(
+      "targets",
+      "name,kind,ra_deg,dec,mag\nM42,nebula,83.82,-5.39,4.0\nM57,nebula,283.4,33.03,8.8\n",
+    )
+    expect run_with_stars("--targets targets --faintest -1", list) == CommandResult {
+      stdout: """
+        Plotted 0 stars and 0 figures. Left out: 1 never rising, 2 thinned.
+        1. M42 (nebula): 33° high on 31 January
+        2. M57 (nebula): 72° high on 21 August
+
+        """,
+    }
+
+    expect run_command("{bristol} --stars stars --targets targets --out all").exit_code == 0
+    expect saved("o/key.svg") == saved("all/key.svg")
+    expect saved("o/cover.svg") == saved("all/cover.svg")
+
+    printed = printout.read(saved("o/stars.svg"))
+    expect printed.layer("stars").is_empty() and printed.layer("star-names").is_empty()
+    expect printed.layer("targets") == printout.read(saved("all/stars.svg")).layer("targets")
+    expect printed.layer("target-numbers").map(text => text.words) == ["1", "2"]
+  })
+}
+
+test "--faintest thins an invented sky" with scenarios {
+  with_tool(() => {
+    expect run_command("{bristol} --invent 6 --faintest 4.5 --out o").stdout
+      == "Plotted 337 stars and 38 figures. Left out: 445 never rising, 1,791 thinned.\n"
+  })
+}
+
+test "a mistake in a star's row is reported, even if it's too faint to plot" with scenarios {
+  list = "name,ra_deg,dec,mag\nVega,279.23,38.78,0.0\nDim,10,95,6.2\n"
+  with_tool(() => {
+    expect run_with_stars("--faintest 4.5", list)
+      == refusal(1, "stars: line 3: dec has to be degrees from -90 to 90")
+  })
+}
+
+test "--faintest is a number from -30 to 30" with scenarios {
+  with_tool(() => {
+    for value in ["30.5", "30.0004", "-30.0004", "1e400", "nan", "inf", "-inf", "4,5", "dim", ""] {
+      result = run_command("{bristol} --stars stars --out o --faintest {value}")
+      expect result.exit_code == 2 and result.stdout == "" and result.stderr.contains("--faintest")
+    }
+
+    expect read_file("o/stars.svg") is none
+    expect run_command("--help").stdout.contains("--faintest MAG")
+  })
+}
