@@ -93,9 +93,13 @@ Proved:
   projection itself is only tested.
 - A figure's star is always on the chart if it rises. Finding the stars that a figures file names,
   and joining them with lines, are only tested.
-- A star that rises is only left out if its 8 mm square keeps its full number of stars that are at
-  least as bright, and then any fainter star there is a figure's. No square keeps more than that
-  number besides figures' stars. Which of two equally bright stars stays is only tested.
+- A star that rises is only left out if it's fainter than `--faintest`, or else if its 8 mm square
+  keeps its full number of stars that are at least as bright, and any fainter star there is a
+  figure's. No square keeps more than that number besides figures' stars. Which of two equally
+  bright stars stays is only tested.
+- No star that's fainter than `--faintest` is on the chart, unless it's a figure's. Compared with
+  the chart without the option, none of that magnitude or brighter is lost, and none is added.
+  Reading the option and rounding it to a thousandth are only tested.
 - A target list that's accepted gives one target for each row, from 1 to 120 of them, each with a
   name and with its coordinates in range. Reading its kind, and the rule of one line, are only
   tested.
@@ -128,6 +132,7 @@ Only tested, by reading the SVG back and measuring it:
   puts that mark on the meridian, to within half a division.
 - The key holds 120 targets with nothing overlapping, however long their names.
 - Targets change neither the stars nor the cover. The code that plots stars is never given them.
+- `--faintest` changes no target, key or cover, and the sheets are made even if it leaves no star.
 
 Also only tested:
 - Lining up a date and an hour turns the sky to within a degree (4 minutes) of the textbook formula,
@@ -136,4 +141,5 @@ Also only tested:
 - A run that fails partway, or two runs at once, never leave sheets from two different wheels. A
   full disk leaves the old wheel as it was.
 
-Checked on every run: the latitude, longitude, zone, `--hour` and `--per-patch` are in range.
+Checked on every run: the latitude, longitude, zone, `--hour`, `--per-patch` and `--faintest` are
+in range.

@@ -64,6 +64,16 @@ spec fn was_crowded_out(
     }
 }
 
+// Each dot is one of the kept stars, and each of those that's bright enough has a dot.
+spec fn is_drawn_from(dots: [Dot], kept: [Candidate], faintest: Magnitude) -> Bool {
+  (every dot in dots {
+    any stays in kept { stays.star == dot.star and stays.magnitude == dot.magnitude }
+  })
+    and every stays in kept {
+      if stays.magnitude <= faintest { is_plotted(stays.star, dots) }
+    }
+}
+
 pub fn plot(
   heavens: Sky,
   view: Projection,
@@ -112,6 +122,13 @@ pub fn plot(
     ) <= per_patch
   }
 
+  // Which stars are crowded out doesn't depend on `faintest`.
+  claim is_drawn_from(
+    result.dots,
+    thinning.thin(find_candidates(heavens, view), per_patch).kept,
+    faintest,
+  )
+
   candidates = find_candidates(heavens, view)
   thinned = thinning.thin(candidates, per_patch)
 
@@ -143,6 +160,22 @@ pub fn plot(
     drawings: heavens.figures.filter_map(figure => draw(figure, heavens.stars, view)),
     never_rise: heavens.stars.size - candidates.size,
     thinned: candidates.size - shown.size,
+  }
+}
+
+// Compares a chart that has a limit on faintness with the one that has none.
+pub proof fn limit_takes_only_faint_stars(
+  heavens: Sky,
+  view: Projection,
+  per_patch: thinning.Limit,
+  faintest: Magnitude,
+) {
+  // It never costs a star of that magnitude or brighter, and never adds a star.
+  claim if plot(heavens, view, per_patch) returns full
+      and plot(heavens, view, per_patch, faintest) returns limited {
+    (every dot in full.dots {
+      if dot.magnitude <= faintest { is_plotted(dot.star, limited.dots) }
+    }) and every dot in limited.dots { is_plotted(dot.star, full.dots) }
   }
 }
 

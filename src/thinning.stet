@@ -80,5 +80,32 @@ pub fn thin(candidates: [Candidate], limit: Limit) -> Thinned {
 
 // Keeps the stars of magnitude `faintest` or brighter, and all the stars of figures, in order.
 pub fn drop_faint(stars: [Candidate], faintest: Magnitude) -> List<Candidate> {
+  // Just those stars stay, and none is repeated.
+  claim every star in result {
+    stars.has(star) and (star.magnitude <= faintest or star.is_in_figure)
+  }
+
+  claim every star in stars {
+    if star.magnitude <= faintest or star.is_in_figure { result.has(star) }
+  }
+
+  claim if stars.all_distinct(star => star.star) { result.all_distinct(star => star.star) }
+
+  // No patch gets more crowded.
+  claim every patch: Patch {
+    result.count(stays => stays.patch == patch and not stays.is_in_figure)
+      <= stars.count(stays => stays.patch == patch and not stays.is_in_figure)
+  }
+
+  // A patch that was full of bright enough stars still is.
+  claim every patch: Patch {
+    every magnitude: Magnitude {
+      if magnitude <= faintest {
+        result.count(stays => stays.patch == patch and stays.magnitude <= magnitude)
+          == stars.count(stays => stays.patch == patch and stays.magnitude <= magnitude)
+      }
+    }
+  }
+
   stars.filter(star => star.magnitude <= faintest or star.is_in_figure)
 }
