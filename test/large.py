@@ -52,6 +52,11 @@ for patch, stars in patches.items():
 
 assert thinned.keys() & figure_stars == everything.keys() & figure_stars
 
+# The patches' sixth brightest stars lie on both sides of the first limit.
+for faintest, per_patch, full in [(0.07, 6, thinned), (4.5, len(magnitudes), everything)]:
+    wanted = {n: at for n, at in full.items() if magnitudes[n] <= faintest or n in figure_stars}
+    assert plot(per_patch, "--faintest", str(faintest)) == wanted != full
+
 # Every number and the 20 brightest names still find room when the whole disc is bright stars.
 with open("targets.csv", "w") as file:
     file.write("name,kind,ra,dec\n" + "Heap,galaxy,12.5,12\n" * 120)
