@@ -38,6 +38,8 @@
 - Magnitudes are compared to a thousandth. Of equally bright stars, the earlier in the list stays.
 - `--faintest` is rounded to a thousandth too, but only after its range is checked, so 30.0004 is a
   bad option.
+- Writing is placed among the stars that are left, so `--faintest` may move a name or a target's
+  number, though never a mark.
 - A figure's stars count toward a patch's number if they're among its brightest.
 - A figure's star that never rises is dropped, and its line is drawn as far as the edge of the sky.
 - Figures, and the other named stars of magnitude 2 or brighter, are labeled where there's room.

@@ -53,7 +53,7 @@ or as many as `--per-patch` says, along with any that belong to a figure.
 To suit a town's sky, `--faintest 4.5` also thins the stars that are fainter than magnitude 4.5,
 even where there's room. It takes a number from -30 to 30, and works with a list or an invented sky.
 A star of exactly that magnitude, to a thousandth, isn't fainter. A figure's stars stay however
-faint they are, so that the figure is whole. Targets, the key and the cover aren't affected.
+faint they are, so that the figure is whole. The targets' marks, the key and the cover don't change.
 
 Targets that rise are numbered in the list's order, and are never thinned. Each is printed with its
 greatest height, and the date on which it gets there at `--hour`. That's a whole hour from 0 to 23
@@ -71,7 +71,7 @@ Targets have two limits:
 - The cover's hub hides the sky around the pole, about 6 degrees of it from London. A target there,
   such as NGC 188, keeps its mark, number and key entry like any other, but the hub covers its mark.
 - The 16 Messier galaxies of Virgo read well, but in a much larger heap, lines may cross writing.
-  Every number is still printed, and joined to its mark.
+  Every number is still printed.
 
 The exit code is 1 for a mistake in a list, 2 for a bad option or a file that can't be read, and 3
 if the sheets couldn't be saved.
@@ -132,7 +132,7 @@ Only tested, by reading the SVG back and measuring it:
   puts that mark on the meridian, to within half a division.
 - The key holds 120 targets with nothing overlapping, however long their names.
 - Targets change neither the stars nor the cover. The code that plots stars is never given them.
-- `--faintest` changes no target, key or cover, and the sheets are made even if it leaves no star.
+- `--faintest` changes no mark, key or cover, and the sheets are made even if it leaves no star.
 
 Also only tested:
 - Lining up a date and an hour turns the sky to within a degree (4 minutes) of the textbook formula,
