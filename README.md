@@ -77,44 +77,53 @@ The exit code is 1 for a mistake in a list, 2 for a bad option or a file that ca
 if the sheets couldn't be saved.
 
 ## What's proved, and what's tested
-The proofs cover every input for which the code gives an answer. They stop at the chart, the list of
-days, the targets' entries and the labels, so all that turns those into SVG or text is only tested.
+The proofs cover every input for which the code gives an answer. They're about what goes on the
+wheel. These steps before and after are only tested:
+- Reading the options, and the values in the lists, and rounding magnitudes to a thousandth.
+- Working out where on the paper a star, a target, a date or an hour goes.
+- Turning the result into SVG or text.
 
-Proved:
-- The rim's list of days has exactly 365, in calendar order, with the right number in each month.
-- A star list that's accepted gives one star for each row after the header, with its coordinates in
-  range. A row with quotes may have several lines, so it's only tested that stray quotes don't hide
-  a star. So are accepting a good list, reading a row's numbers and reporting a mistake's line.
-- Which stars rise follows the textbook's rule. A star that at best touches the horizon doesn't, and
-  one that clears it by more than a billionth of a degree does. The scale leaves room on the disc
-  for each that rises.
-- A star that never rises isn't on the chart. Any other is there once, with its own name and
-  brightness, or is counted as thinned. Each dot is where the projection puts its star, but the
-  projection itself is only tested.
-- A figure's star is always on the chart if it rises. Finding the stars that a figures file names,
-  and joining them with lines, are only tested.
-- A star that rises is only left out if it's fainter than `--faintest`, or else if its 8 mm square
-  keeps its full number of stars that are at least as bright, and any fainter star there is a
-  figure's. No square keeps more than that number besides figures' stars. Which of two equally
-  bright stars stays is only tested.
-- No star that's fainter than `--faintest` is on the chart, unless it's a figure's. Compared with
-  the chart without the option, none of that magnitude or brighter is lost, and none is added.
-  Reading the option and rounding it to a thousandth are only tested.
-- A target list that's accepted gives one target for each row, from 1 to 120 of them, each with a
-  name and with its coordinates in range. Reading its kind, and the rule of one line, are only
-  tested.
-- Just the targets that rise get an entry. They're numbered from 1 in the list's order, each with
-  its own name, kind and place. A height is within half a degree of the textbook's, and a date's
-  division is within half a division of the hour's tick when the disc is turned by the target's
-  right ascension, both give or take a billionth of a degree. That the target is then highest, and
-  which way a half or a border goes, are only tested.
-- Every entry's number gets a label. So do the first 20 dots on the chart that have a name and are
-  of magnitude 2 or brighter, if they have 20 letters at most. That the chart lists the brightest
-  first, and that the search for room always ends, are only tested.
+Proved of the rim and the lists:
+- The rim has exactly 365 days, in calendar order, with the right number in each month.
+- A star list that's accepted gives one star for each row, with its coordinates in range.
+- A target list that's accepted gives one target for each row, with a name and with its coordinates
+  in range. There are from 1 to 120.
 
-Checked as each label is placed, with a proof that the check isn't skipped: it overlaps no other
-label, and it either has a line to its owner or is plainly nearest to that owner. The measuring that
-those checks rely on is only tested, and so is giving each label the right owner.
+It's only tested that a good list is accepted, that a mistake is reported with its line, and that
+stray quotes don't join two rows into one. REVIEWS.md has a case where they do.
+
+Proved of the stars:
+- A star counts as rising if it clears the horizon by more than a billionth of a degree, and not if
+  it at best touches it. The scale leaves room on the disc for each star that rises.
+- A star that never rises isn't plotted. Any other is plotted once, with its own name and
+  brightness, or is counted as thinned.
+- A figure's star is always plotted if it rises. Finding the stars that a figures file names, and
+  joining them with lines, are only tested.
+- A star is only thinned if it's fainter than `--faintest`, or if its 8 mm square keeps
+  `--per-patch` stars that are at least as bright.
+- Apart from figures' stars, a square never keeps more than `--per-patch` stars, or keeps a fainter
+  star in place of a brighter one. Which of two equally bright stars stays is only tested.
+- `--faintest` removes every fainter star, except a figure's. It never costs a star of that
+  magnitude or brighter, and never adds a star.
+
+Proved of the targets:
+- The targets that rise, and no others, are numbered from 1 in the list's order. Each keeps its own
+  name, kind and place.
+- A target's greatest height is right to within half a degree, give or take a billionth.
+- A target's date is the one nearest to the hour's tick, once the disc is turned by the target's
+  right ascension. That this is the date when it's really highest is only tested.
+
+Proved of the writing:
+- Every rising target's number gets a label. So do the names of the first 20 plotted stars that
+  have a name and are of magnitude 2 or brighter, if they have 20 letters at most. It's only tested
+  that the brightest stars come first, that letters are counted correctly, that the writing is large
+  enough to read, and that the search for room ends.
+- Each label is checked against the others as it's placed, so no two overlap. The measuring that
+  this relies on is only tested.
+
+It isn't proved that a name or number points to the right thing. The search for a label's place
+checks that it's plainly nearest to its owner, or else has a line that ends there. The rest is only
+tested, and a line may go under another star on its way and seem to end at it, as REVIEWS.md shows.
 
 Only tested, by reading the SVG back and measuring it:
 - The window shows the stars that are up, except behind the pin's hub and its bridge. One test
@@ -137,7 +146,7 @@ Only tested, by reading the SVG back and measuring it:
 Also only tested:
 - Lining up a date and an hour turns the sky to within a degree (4 minutes) of the textbook formula,
   from 18:00 to 06:00 in the years 2025 to 2050.
-- Reading the options, time zones and figures file, placing names, and inventing a sky.
+- Finding a time zone's offsets, and inventing a sky.
 - A run that fails partway, or two runs at once, never leave sheets from two different wheels. A
   full disk leaves the old wheel as it was.
 
