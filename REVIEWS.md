@@ -60,3 +60,67 @@ Each of these is allowed by NOTES.md or README.md, but could hurt a user.
   four runs at once, half of them killed. No folder was left with sheets from two wheels.
 - Size: 2.5 million stars take under 2 seconds, or 10 with no thinning. 2,000 figures, or 120
   targets in one place, take under 2.
+
+## 7 January 2027, of commit bc592a3
+A second review of the same code, which looked where the first didn't. One more bug was found, and
+the one above is still there.
+
+### Bug: on the assembled wheel, a star's name can point to the pole
+
+    tmp/main --latitude 1.35 --longitude 103.82 --zone Asia/Singapore \
+      --stars example/stars.csv --figures example/figures.txt \
+      --targets example/targets.csv --out tmp/singapore
+
+Lay cover.svg on stars.svg, and line up 1 October with 21:00.
+
+**The right answer:** "Dubhe" leads a reader to Dubhe, in the Big Dipper, or to no star while Dubhe
+is down. Rule 9 in NOTES.md begins "No name or number points me to the wrong thing", and the wheel
+is only ever read with its cover on.
+
+**What it did:** "Dubhe" stands against the hub, at the end of the Little Dipper's handle. Its line
+runs under the hub after less than 1 mm, and no more of it is in the window. Polaris has no name on
+this wheel, so the wheel seems to call the pole star Dubhe. The real Dubhe is 21 degrees below the
+horizon then. The name is in the window without its star for about 9 hours of the 24.
+
+The name is at (4.276, 2.211), and Dubhe is across the pole, at (-2.692, -10.737). On stars.svg
+alone the line can be followed to the right star, so look at the two discs together. The line isn't
+lost on a figure's line, as it is in the first review's bug.
+
+It was also seen in a browser for Kuala Lumpur (3.14) and Lagos (6.52). Lagos's wheel has both
+"Polaris" and "Dubhe" on lines into the hub. By measuring, at each tenth of a degree from -60 to 70,
+a line goes under the hub on its way to a star that's outside it:
+
+| With the example stars and figures, and | The name | Latitudes |
+|-|-|-|
+| no targets | none | |
+| example/targets.csv | Dubhe | 57, from 0.8 to 9.5 |
+| the 110 Messier objects | Dubhe | 65, from 3.8 to 24.2 |
+| the 110 Messier objects | Miaplacidus | 17, from -18.4 to -5.8 |
+
+So does one in 17 of 400 wheels with an invented sky and no targets. Some of those lines are only
+nicked by the hub, and can still be followed.
+
+### For the owner to decide
+- **An option that's given twice takes its last value, with no message.** With
+  `--targets a.csv --targets b.csv`, none of a.csv's targets is on the wheel, and it exits with 0.
+- **`--faintest` can cost a name.** NOTES.md says only that it may move one. From Bristol,
+  `--invent 20` names the figure Sickle, but not with `--faintest 4.5` added. 3 of 60 seeds lose a
+  name there. With `--invent 7` and the example targets, 54 of 131 whole latitudes do, though many
+  gain another.
+- **Lines can cross numbers with just the Messier objects,** and no faint stars, which goes further
+  than the first review found. With the example stars and figures at latitude -8, the line from 100
+  runs through 85. By measuring, a line touches other writing at 8 of the 131 whole latitudes.
+- **No sheet says that a sky is invented.** Once it's printed, with the town's name and a key of
+  real targets, it could be taken for a real one.
+
+### What else was tried, with nothing found
+- 400 random wheels from the program as it was before `--faintest`, from today's, and from today's
+  with `--faintest 30`. The sheets and summaries were the same, byte for byte.
+- 3,000 lists with one mistake among blank lines, cells of several lines, CR LF and a byte-order
+  mark. Each was refused with the right line. 3,000 damaged copies of the example lists gave no
+  panic, and only well-formed SVG.
+- The cover's writing at every half degree of latitude, with long, Greek and Cyrillic town names,
+  and a key of 120 wide names. In a browser's real font, none overlapped or left its place.
+- Printing the three sheets to US Letter from a browser: one page each, at one true scale.
+- Zones with unusual rules (Dublin, Lord Howe, Chatham, Troll, Nuuk, Gaza), odd forms of `--hour`
+  and `--invent`, the largest seeds, and `--out` as a link, a file, empty, or with odd characters.
