@@ -1,10 +1,7 @@
 # Notes
 
 ## Open questions about the spec
-- **Should `--faintest` take a figure's faint stars too?** The ticket says that stars fainter than
-  MAG are thinned, and makes no exception. But SPEC.md and rule 3 say that thinning never takes a
-  figure's star, and the ticket doesn't lift that. So such a star stays, with its lines, and counts
-  as plotted. To be rid of one, take it out of the figures file.
+None.
 
 ## Rules that must always hold
 1. When I line up a date with an hour, the window shows the stars that are above my horizon then,
