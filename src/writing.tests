@@ -228,6 +228,22 @@ test "a star's line doesn't vanish under a neighbor, and seem to end there" {
   }
 }
 
+test "a name's line doesn't go under a star of its figure on the way" {
+  (latitude, has_targets, name, other) = each(
+    (34.05, false, "Alnitak", "Saiph"),
+    (35.68, true, "Alioth", "Mizar"),
+    (-28.0, false, "Gacrux", "Acrux"),
+  )
+  listed = if has_targets { target_list.parse(example_targets) } else { [] }
+  printed = checked(example_sky(), latitude, listed: listed)
+  text = printed.layer("star-names").first_where(text => text.words == name)
+    else panic("there's room for it")
+  dot = printed.layer("stars").first_where(dot => dot.words == other) else panic("it's plotted")
+  [:circle(center, radius)] = dot.outlines else panic("a star is a circle")
+  expect pointed_to(text, printed.layer("leaders").map(leader => leader.lines()[0]))
+    .all(end => distance_to_segment(center, text.middle(), end) > radius)
+}
+
 test "an invented sky is labeled by the rules" {
   printed = checked(invented.invent(each(7, 8)), each(51.45, -10.0))
   expect printed.layer("figure-names").size > 30
