@@ -9,6 +9,7 @@ import ./plane { Point }
 import ./printout { Mark, Printout }
 import ./projection { Latitude, Projection }
 import ./sky { Figure, Position, Sky, Star, Target, TargetKind }
+import ./sphere
 import ./star_disc
 import ./star_list
 import ./target_list
@@ -147,11 +148,54 @@ fn checked(
   }
 
   names = printed.layer("star-names").map(text => text.words)
-  for dot in bright.filter(dot => dot.name != "" and dot.magnitude <= 2000).first_items(20) {
-    expect dot.name.char_count() > 20 or names.has(dot.name)
+  promised = bright.filter(dot => dot.name != "" and dot.magnitude <= 2000).first_items(20)
+  for dot in promised { expect dot.name.char_count() > 20 or names.has(dot.name) }
+
+  // A reader who follows a star's line comes to no other star first.
+  in_figures = Set.of(heavens.figures.flat_map(figure => figure.strokes.join([])))
+  notable = plotted.dots.filter(dot => dot.magnitude <= 4000 or in_figures.has(dot.star))
+  for text in printed.layer("star-names") {
+    line = leaders.first_where(line => pointed_to(text, [line]).size == 1) else continue
+    owner = bright.first_where(dot => dot.name == text.words) else panic("it's a star's name")
+    others =
+      notable.filter(dot => dot.point.distance_to(owner.point) > dot.radius() + owner.radius())
+    if promised.any(dot => dot.star == owner.star) and is_walled_in(owner, others, printed) {
+      continue
+    }
+
+    passed = others.filter(dot => distance_to_segment(dot.point, line[0], line[1]) < dot.radius())
+    expect passed.map(dot => "{owner.name} under {dot.name}") == []
   }
 
   printed
+}
+
+// Whether a star's name has no place with a line that's well clear of the other dots and the hub.
+// Such a place is away from the other names, and its line meets it from above or below.
+fn is_walled_in(owner: chart.Dot, others: [chart.Dot], printed: Printout) -> Bool {
+  reach = lettering.width(owner.name, 1.9) / 2.0 + 1.5
+  names = printed.layer("star-names").filter(text => text.words != owner.name)
+  for bearing in 0..360 by 2 {
+    for distance in 5..60 by 5 {
+      middle = printout.step(owner.point, F64(bearing), 0.0, F64(distance))
+      slant = printout.degrees_apart(middle, Point {
+        x: middle.x - owner.point.x,
+        y: middle.y - owner.point.y,
+      })
+
+      if not (45.0 < slant < 135.0)
+          and 3.2 + reach < middle.radius() < 70.0 - reach
+          and distance_to_segment(plane.center, middle, owner.point) > 3.5
+          and others.all(
+            dot => distance_to_segment(dot.point, middle, owner.point) > dot.radius() + 0.3
+          )
+          and names.all(text => border(text).all(point => point.distance_to(middle) > reach)) {
+        return false
+      }
+    }
+  }
+
+  true
 }
 
 // `distances` are from the writing to all that it could belong to, and `misses` are from the end of
@@ -242,6 +286,31 @@ test "a name's line doesn't go under a star of its figure on the way" {
   [:circle(center, radius)] = dot.outlines else panic("a star is a circle")
   expect pointed_to(text, printed.layer("leaders").map(leader => leader.lines()[0]))
     .all(end => distance_to_segment(center, text.middle(), end) > radius)
+}
+
+// Returns Vega, with a mark on it so that its name needs a line, in a ring of stars with a gap.
+fn walled_vega(magnitude: sky.Magnitude, is_figure: Bool, gap: Int, toward: Int) -> Printout {
+  vega = star("Vega", 100.0, 20.0, 0)
+  wall = List.filled_by(60 - gap / 6, at => Star {
+    name: "",
+    position: sphere.travel(vega.position, F64(toward + gap / 2 + 6 * at), 3.6),
+    magnitude,
+  })
+
+  figure = Figure { name: "Wall", strokes: List.filled_by(wall.size, at => [at + 1]) }
+  heavens = Sky { stars: [vega] + wall, figures: if is_figure { [figure] } else { [] } }
+  checked(heavens, 51.45, 99, [target(3, 100.0, 20.0)])
+}
+
+test "a name's line finds the gap among stars of magnitude 4, or a figure's fainter ones" {
+  (magnitude, is_figure) = each((4000, false), (6000, true))
+  printed = walled_vega(magnitude, is_figure, 48, 45 * each(0..8))
+  expect printed.layer("star-names").size == 1
+}
+
+test "a promised name is printed at full size even if every line would go under a star" {
+  [name] = walled_vega(4000, false, 0, 0).layer("star-names") else panic("it's promised")
+  expect name.outlines is [:writing(_, _, size)] and size == 1.9
 }
 
 test "an invented sky is labeled by the rules" {
