@@ -25,6 +25,9 @@ None.
     name and are of magnitude 2 or brighter, if they have 20 letters at most.
 13. `--faintest` never costs me a star of that magnitude or brighter, and never adds a star.
 14. Without `--faintest`, no star is thinned just for being faint.
+15. A star name's line never goes under another star that's of magnitude 4 or brighter, or belongs
+    to a figure, unless that dot touches the owner's. Only a name that rule 12 promises may break
+    this, and only if it has no other place.
 
 ## Other rules
 - The wheel has no 29 February. Use the line between 28 February and 1 March.
@@ -39,7 +42,9 @@ None.
   number, though never a mark.
 - A figure's stars count toward a patch's number if they're among its brightest.
 - A figure's star that never rises is dropped, and its line is drawn as far as the edge of the sky.
-- Figures, and the other named stars of magnitude 2 or brighter, are labeled where there's room.
+- Figures, and the other named stars of magnitude 2 or brighter, are labeled where there's room
+  within 18 mm. If a star's line from there would break rule 15, its name may go anywhere in the
+  sky, on a line that crosses no writing. It's left off if there's no such place.
 - Writing also gets a line when its owner is only narrowly the nearest, when something else is
   nearer to its letters, or when it's more than 3 mm from its owner. A line ends at the owner's
   center, or on a part of a figure that's clear of other figures if it has one.

@@ -67,6 +67,10 @@ A name or number that could be taken for a neighbor's is joined to its owner by 
 number with the pin above it. Every number is printed, and so are the 20 brightest stars' names if
 they have 20 letters at most. Other names are left off if there's no room.
 
+The line from a star's name doesn't go under another star that's of magnitude 4 or brighter, or
+belongs to a figure, unless the two dots touch. There's one limit: each of those 20 names is printed
+even if it has no other place, and then its line may go under such a star.
+
 Targets have two limits:
 - The cover's hub hides the sky around the pole, about 6 degrees of it from London. A target there,
   such as NGC 188, keeps its mark, number and key entry like any other, but the hub covers its mark.
@@ -123,7 +127,7 @@ Proved of the writing:
 
 It isn't proved that a name or number points to the right thing. The search for a label's place
 checks that it's plainly nearest to its owner, or else has a line that ends there. The rest is only
-tested, and a line may go under another star on its way and seem to end at it, as REVIEWS.md shows.
+tested.
 
 Only tested, by reading the SVG back and measuring it:
 - The window shows the stars that are up, except behind the pin's hub and its bridge. One test
@@ -137,6 +141,7 @@ Only tested, by reading the SVG back and measuring it:
   The width of writing is estimated, since the font depends on the printer.
 - Each name and number is nearest to its owner or joined to it, and none overlaps another, leaves
   the sky or lies under the hub. The tests include 120 targets in one place.
+- A star name's line goes under no other bright star or figure's star, within the limit above.
 - Each line of the key leads by its number to the right mark, and lining up its date with the hour
   puts that mark on the meridian, to within half a division.
 - The key holds 120 targets with nothing overlapping, however long their names.

@@ -12,7 +12,13 @@ import ./thinning { Candidate, Patch }
 const patch_size = 8.0
 
 // `star` is its index in the sky's list.
-pub data Dot { star: Int, name: Text, point: Point, magnitude: Magnitude }
+pub data Dot {
+  star: Int,
+  name: Text,
+  point: Point,
+  magnitude: Magnitude,
+  is_in_figure: Bool = false,
+}
 
 // Each magnitude takes a quarter off a dot's width, within what prints well.
 pub fn Dot.radius(self) -> F64 {
@@ -86,6 +92,7 @@ pub fn plot(
       and view.rises(star.position)
       and dot.name == star.name
       and dot.magnitude == star.magnitude
+      and dot.is_in_figure == is_in_figure(dot.star, heavens.figures)
       and identical(dot.point, view.place(star.position))
   }
 
@@ -148,6 +155,7 @@ pub fn plot(
       name: star.name,
       point: view.place(star.position),
       magnitude: star.magnitude,
+      is_in_figure: kept.is_in_figure,
     }
   })
 

@@ -61,6 +61,17 @@ pub fn Footprint.exit_toward(self, point: Point) -> Point {
   @point(share * x, share * y)
 }
 
+// A line misses a rectangle just if it's wholly beyond a side, or has all the corners on one hand.
+pub fn Footprint.is_crossed(self, from: Point, to: Point) -> Bool {
+  (a, b) = (@offset(from), @offset(to))
+  min(a.x, b.x) <= @half_width
+    and max(a.x, b.x) >= -@half_width
+    and min(a.y, b.y) <= @half_height
+    and max(a.y, b.y) >= -@half_height
+    and (a.x * b.y - a.y * b.x).abs()
+      <= @half_width * (b.y - a.y).abs() + @half_height * (b.x - a.x).abs()
+}
+
 // Two rectangles are apart just if one is wholly beyond a side of the other.
 pub fn Footprint.overlaps(self, other: Footprint) -> Bool {
   not @has_beyond_a_side(other) and not other.has_beyond_a_side(self)

@@ -45,3 +45,17 @@ test "two pieces of writing overlap just if one's border runs into the other" (
   touches = inside.any(corner => first.distance_to(corner) == 0.0)
   expect first.overlaps(second) == (runs_into or touches)
 }
+
+test "a line crosses writing just if some point of it is inside" (
+  a: (Offset, Offset),
+  b: (Offset, Offset),
+) {
+  name = name_at(-6.0, 8.0)
+  (from, to) = (Point { x: F64(a.0), y: F64(a.1) }, Point { x: F64(b.0) + 0.013, y: F64(b.1) })
+  gaps = List.filled_by(1001, step => {
+    name.distance_to(from.toward(to, from.distance_to(to) * F64(step) / 1000.0))
+  })
+
+  // The steps may pass over a corner that's only just crossed.
+  expect if name.is_crossed(from, to) { gaps.any(gap => gap < 0.02) } else { not gaps.has(0.0) }
+}

@@ -33,10 +33,12 @@ const faintest_avoided: Magnitude = 4000
 const names_promised = 20
 const most_letters = 20
 
-// How far a label may go from its owner, in millimeters, and the most that its place may cost.
-table Effort | reach: F64       | budget: F64 {
-  modest     | 18.0             | 25.0
-  utmost     | 2.0 * sky_radius | Ink.writing.covering
+// How far a label may go from its owner, in millimeters, the most that its place may cost, and the
+// most of that which may be for what it lies on.
+table Effort | reach: F64       | budget: F64          | covering: F64 {
+  modest     | 18.0             | 25.0                 | 25.0
+  far        | 2.0 * sky_radius | Ink.writing.covering | 25.0
+  utmost     | 2.0 * sky_radius | Ink.writing.covering | Ink.writing.covering
 }
 
 // In millimeters. A shorter leader couldn't be seen, and pieces of writing any closer would merge.
@@ -46,15 +48,20 @@ const word_gap = 0.4
 // A label would move this many millimeters to do without a leader.
 const leader_cost = 3.0
 
-// Only a promised label may have a leader that goes under a neighbor's dot, and only as a last
-// resort.
+// A label would sooner go far than have its leader go under the dot next to its owner.
 const screened_cost = Effort.modest.budget
 
 // `standoff` is how far from the owner the label would best be.
 data Request { words: Text, kind: Kind, owner: Owner, standoff: F64 = 0.0 }
 
+// `landmarks` are the dots that a star's line would seem to end at, if it went under one.
 // `too_wide` has the narrowest name that found no room from each square millimeter.
-type Room { ink: InkMap, labels: List<Label> = [], too_wide: Map<(Kind, (Int, Int)), F64> = Map() }
+type Room {
+  ink: InkMap,
+  landmarks: List<Spot>,
+  labels: List<Label> = [],
+  too_wide: Map<(Kind, (Int, Int)), F64> = Map(),
+}
 
 spec fn are_apart(labels: [Label]) -> Bool {
   every later in 0..labels.size {
@@ -98,7 +105,10 @@ pub fn place(plotted: Chart, entries: [Entry] = []) -> List<Label> {
   promised = names.first_items(names_promised)
       .filter(name => letters_in(name.words) <= most_letters)
     + numbers.sorted_by(number => number.standoff)
-  var room = Room { ink: ink_of(plotted.dots, figure_spots, promised) }
+  landmarks = plotted.dots
+    .filter(dot => dot.magnitude <= faintest_avoided or dot.is_in_figure)
+    .map(dot => Spot { point: dot.point, radius: dot.radius() })
+  var room = Room { ink: ink_of(plotted.dots, figure_spots, promised), landmarks }
   for request in promised { room.insist(request, spots) }
   for at, drawing in plotted.drawings {
     room.offer(Request { words: drawing.name, kind: :figure, owner: figures[at] }, figure_spots)
@@ -176,13 +186,21 @@ fn Room.offer(edit self, request: Request, spots: [Spot]) {
   origin = (request.kind, request.owner.anchor.point.square(1.0))
   width = lettering.width(request.words, request.kind.size)
   if @too_wide.get(origin) is some(failed) and width >= failed { return }
-  match @find(request, request.kind.size, spots, :modest) {
+
+  // A name whose best place nearby would mislead may go as far as it needs to.
+  var found = @find(request, request.kind.size, spots, :modest, may_mislead: true)
+  if found?.leader is some(line) and @misleads(request, line) {
+    found = @find(request, request.kind.size, spots, :far)
+  }
+
+  match found {
     some(label) => @add(label)
     none => @too_wide[origin] = width
   }
 }
 
-// Words that fit nowhere in the sky are set smaller until they do.
+// Words get a line that misleads only if they have no other place. If they fit nowhere in the sky,
+// they're set smaller until they do.
 fn Room.insist(edit self, request: Request, spots: [Spot]) {
   claim if are_apart(old @labels) { are_apart(@labels) }
   claim every label in old @labels { is_printed(label.words, label.kind, @labels) }
@@ -190,7 +208,9 @@ fn Room.insist(edit self, request: Request, spots: [Spot]) {
 
   var size = request.kind.size
   loop {
-    if @find(request, size, spots, :utmost) is some(label) { return @add(label) }
+    found = @find(request, size, spots, :utmost)
+      else @find(request, size, spots, :utmost, may_mislead: true)
+    if found is some(label) { return @add(label) }
     size *= 0.8
   }
 }
@@ -214,7 +234,14 @@ spec fn is_fit_for(label: Label, request: Request, spots: [Spot], others: [Label
 
 // Tries ever wider rings around the owner, and returns the place that costs least. Each ring starts
 // on the side away from the pole, so of equal places, the one below the owner wins.
-fn Room.find(self, request: Request, size: F64, spots: [Spot], effort: Effort) -> Label? {
+fn Room.find(
+  self,
+  request: Request,
+  size: F64,
+  spots: [Spot],
+  effort: Effort,
+  may_mislead: Bool = false,
+) -> Label? {
   claim if result is some(label) { is_fit_for(label, request, spots, @labels) }
 
   (width, height) = (lettering.width(request.words, size) + word_gap, lettering.height(size))
@@ -239,13 +266,20 @@ fn Room.find(self, request: Request, size: F64, spots: [Spot], effort: Effort) -
 
     area = footprint.at(middle, width, height) else continue
     if area.is_within(anchor.radius + 0.1, anchor.point) { continue }
-    var cost = travel + (@ink.cost_of_covering(area, lowest - travel) else continue)
+    covering = @ink.cost_of_covering(area, min(effort.covering, lowest - travel)) else continue
+    var cost = travel + covering
     var leader: Leader? = none
     if not request.owner.is_plain(area, spots) {
       (line, line_cost) = @leader_to(anchor, area) else continue
       leader = line
       cost += line_cost
-      if cost < lowest and request.owner.is_screened(line.from, spots) { cost += screened_cost }
+      if cost >= lowest
+          or (effort == :far and @labels.any(other => other.area.is_crossed(line.from, line.to)))
+          or (not may_mislead and @misleads(request, line)) {
+        continue
+      }
+
+      if request.owner.is_screened(line.from, spots) { cost += screened_cost }
     }
 
     if cost < lowest and not @labels.any(other => other.area.overlaps(area)) {
@@ -268,6 +302,11 @@ fn Room.leader_to(self, anchor: Spot, area: Footprint) -> (Leader, F64)? {
 
   rim = anchor.point.toward(from, anchor.radius + 0.4)
   (Leader { from, to: anchor.point }, leader_cost + @ink.cost_of_crossing(from, rim))
+}
+
+// Whether a reader who follows the line from a star's name would come to another star first.
+fn Room.misleads(self, request: Request, line: Leader) -> Bool {
+  request.kind == :star and request.owner.is_behind(@landmarks, line.from)
 }
 
 // Each place that a label may have, nearest first, as its distance and offset from the owner.

@@ -67,7 +67,7 @@ test "a promised name that's wider than the sky is set smaller" {
   expect label.size < 1.9
 }
 
-test "only the 20 brightest names go far to find room" {
+test "in a crowd of names, only the 20 brightest go far to find room" {
   crowd = List.filled_by(60, at => dot("Star {at}", 0.0, 30.0, at))
   labels = labels_for(crowd)
   expect labels[..20].map(label => label.words) == crowd[..20].map(star => star.name)

@@ -1,4 +1,4 @@
-// Decides whether a reader can tell what a piece of writing belongs to, with no line to show it.
+// Decides whether a reader can tell what a piece of writing belongs to, by its place or its line.
 
 import ./chart { Drawing }
 import ./footprint { Footprint }
@@ -17,6 +17,9 @@ const margin = plane.longest_step / 2.0
 
 // Writing that's farther than this from its owner seems to belong to nothing.
 const widest_gap = 3.0
+
+// A line keeps its middle this far from what it mustn't go under, so that a gap shows.
+const clearance = 0.1
 
 pub fn single(spots: [Spot], at: Int) -> Owner {
   Owner { first: at, end: at + 1, anchor: spots[at] }
@@ -103,5 +106,15 @@ pub fn Owner.is_screened(self, from: Point, spots: [Spot]) -> Bool {
     ahead = ((spot.point.x - end.x) * (from.x - end.x) + (spot.point.y - end.y) * (from.y - end.y))
       / end.distance_to(from)
     spot.point.is_within(spot.radius + 0.01, end.toward(from, max(ahead, @anchor.radius + 0.02)))
+  })
+}
+
+// Whether a line from this point would go under one of the dots anywhere on its way. A dot that
+// touches the owner's doesn't count.
+pub fn Owner.is_behind(self, dots: [Spot], from: Point) -> Bool {
+  end = @anchor.point
+  dots.any(dot => {
+    dot.point.is_within(dot.radius + clearance, dot.point.nearest_between(end, from))
+      and not dot.point.is_within(dot.radius + @anchor.radius, end)
   })
 }

@@ -18,6 +18,13 @@ pub fn Point.toward(self, other: Point, distance: F64) -> Point {
   Point { x: @x + share * (other.x - @x), y: @y + share * (other.y - @y) }
 }
 
+// Returns the nearest point of the straight line between two others, which have to differ.
+pub fn Point.nearest_between(self, start: Point, end: Point) -> Point {
+  (x, y) = (end.x - start.x, end.y - start.y)
+  share = (((@x - start.x) * x + (@y - start.y) * y) / (x * x + y * y)).clamp(0.0, 1.0)
+  Point { x: start.x + share * x, y: start.y + share * y }
+}
+
 pub fn Point.radius(self) -> F64 { @distance_to(center) }
 
 // Returns the degrees clockwise from straight down to this point, as SVG's rotate counts them.

@@ -272,12 +272,9 @@ test "a star's line doesn't vanish under a neighbor, and seem to end there" {
   }
 }
 
-test "a name's line doesn't go under a star of its figure on the way" {
-  (latitude, has_targets, name, other) = each(
-    (34.05, false, "Alnitak", "Saiph"),
-    (35.68, true, "Alioth", "Mizar"),
-    (-28.0, false, "Gacrux", "Acrux"),
-  )
+test "a name moves rather than have its line go under a star of its figure" {
+  (latitude, has_targets, name, other) =
+    each((34.05, false, "Alnitak", "Saiph"), (35.68, true, "Alioth", "Mizar"))
   listed = if has_targets { target_list.parse(example_targets) } else { [] }
   printed = checked(example_sky(), latitude, listed: listed)
   text = printed.layer("star-names").first_where(text => text.words == name)
@@ -286,6 +283,12 @@ test "a name's line doesn't go under a star of its figure on the way" {
   [:circle(center, radius)] = dot.outlines else panic("a star is a circle")
   expect pointed_to(text, printed.layer("leaders").map(leader => leader.lines()[0]))
     .all(end => distance_to_segment(center, text.middle(), end) > radius)
+}
+
+// At 28° south, the names of Crux, Mimosa and Acrux close every way to Gacrux that its neighbors
+// leave open.
+test "a name that isn't promised is left off if it has no clear line" {
+  expect not checked(example_sky(), -28.0).layer("star-names").any(text => text.words == "Gacrux")
 }
 
 // Returns Vega, with a mark on it so that its name needs a line, in a ring of stars with a gap.
