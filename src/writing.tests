@@ -18,6 +18,7 @@ import ./targets { Meeting }
 const example_stars: Str = embed "../example/stars.csv"
 const example_figures: Str = embed "../example/figures.txt"
 const example_targets: Str = embed "../example/targets.csv"
+const messier: Str = embed "../test/messier.csv"
 
 fn example_sky() -> Sky {
   stars = star_list.parse(example_stars)
@@ -289,6 +290,15 @@ test "a name moves rather than have its line go under a star of its figure" {
 // leave open.
 test "a name that isn't promised is left off if it has no clear line" {
   expect not checked(example_sky(), -28.0).layer("star-names").any(text => text.words == "Gacrux")
+}
+
+test "from Singapore or Manila, Dubhe's name isn't across the pole from it" {
+  (latitude, list) = each((1.35, example_targets), (15.0, messier))
+  printed = checked(example_sky(), latitude, listed: target_list.parse(list))
+  text = printed.layer("star-names").first_where(text => text.words == "Dubhe")
+    else panic("there's room for it")
+  expect pointed_to(text, printed.layer("leaders").map(leader => leader.lines()[0]))
+    .all(end => distance_to_segment(plane.center, text.middle(), end) > 3.2)
 }
 
 // Returns Vega, with a mark on it so that its name needs a line, in a ring of stars with a gap.
