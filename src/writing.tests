@@ -123,6 +123,11 @@ fn checked(
   expect texts.sum(text => pointed_to(text, leaders).size) == leaders.size
   expect leaders.all(line => line[0].distance_to(line[1]) > 0.99)
 
+  // With the cover on, a line goes under the hub only if it ends there.
+  expect leaders.filter(line => {
+    line[1].radius() > 3.201 and distance_to_segment(plane.center, line[0], line[1]) < 3.2
+  }) == []
+
   bright = plotted.dots.filter(dot => dot.magnitude <= 4000)
   risen = listed.filter(sought => view.rises(sought.position))
   spots = bright.map(dot => dot.point) + risen.map(sought => view.place(sought.position))
@@ -377,4 +382,33 @@ test "any crowd is labeled by the rules, by the pole or by the edge too" (
   })
 
   _ = checked(Sky { stars, figures }, 51.45, listed: listed)
+}
+
+// The hub's edge is about 6 degrees from the pole.
+test "any crowd on one side of the hub is labeled by the rules" (samples: [Sample; 16]) {
+  stars = List.filled_by(samples.size, at => {
+    Sample { east, north, magnitude, letters } = samples[at]
+    star(
+      "S{at}{"n".repeat(letters)}",
+      F64(100 + 4 * east),
+      82.0 + F64(north) / 3.0,
+      magnitude * 500,
+    )
+  })
+
+  figures = List.filled_by(3, at => Figure { name: "Figure {at}", strokes: [[at, at + 3]] })
+  listed = List.filled_by(12, at => {
+    target(at, stars[at].position.right_ascension, stars[at + 1].position.declination)
+  })
+
+  _ = checked(Sky { stars, figures }, 51.45, 16, listed)
+}
+
+test "a heap of targets is all numbered at the very edge of the hub, inside or out" {
+  declination = 90.0 - each(3.19, 3.21, 3.4) * (180.0 - 51.45) / 70.0
+  _ = checked(
+    Sky { stars: [] },
+    51.45,
+    listed: List.filled_by(40, at => target(at, 187.0, declination)),
+  )
 }
