@@ -28,6 +28,7 @@ None.
 15. A star name's line never goes under another star that's of magnitude 4 or brighter, or belongs
     to a figure, unless that dot touches the owner's. Only a name that rule 12 promises may break
     this, and only if it has no other place.
+16. No name's or number's line goes under the hub on its way to a point outside the hub.
 
 ## Other rules
 - The wheel has no 29 February. Use the line between 28 February and 1 March.
@@ -44,7 +45,8 @@ None.
 - A figure's star that never rises is dropped, and its line is drawn as far as the edge of the sky.
 - Figures, and the other named stars of magnitude 2 or brighter, are labeled where there's room
   within 18 mm. If a star's line from there would break rule 15, its name may go anywhere in the
-  sky, on a line that crosses no writing. It's left off if there's no such place.
+  sky, on a line that crosses no writing. It's left off if there's no such place, or if its only room
+  within 18 mm is across the hub.
 - Writing also gets a line when its owner is only narrowly the nearest, when something else is
   nearer to its letters, or when it's more than 3 mm from its owner. A line ends at the owner's
   center, or on a part of a figure that's clear of other figures if it has one.

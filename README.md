@@ -71,6 +71,8 @@ The line from a star's name doesn't go under another star that's of magnitude 4 
 belongs to a figure, unless the two dots touch. There's one limit: each of those 20 names is printed
 even if it has no other place, and then its line may go under such a star.
 
+No line goes under the cover's hub unless it ends there, as one to Polaris or NGC 188 may.
+
 Targets have two limits:
 - The cover's hub hides the sky around the pole, about 6 degrees of it from London. A target there,
   such as NGC 188, keeps its mark, number and key entry like any other, but the hub covers its mark.
@@ -124,6 +126,8 @@ Proved of the writing:
   enough to read, and that the search for room ends.
 - Each label is checked against the others as it's placed, so no two overlap. The measuring that
   this relies on is only tested.
+- Each line is checked as it's made, so none goes under the hub to a point outside it. That measuring
+  is only tested too.
 
 It isn't proved that a name or number points to the right thing. The search for a label's place
 checks that it's plainly nearest to its owner, or else has a line that ends there. The rest is only

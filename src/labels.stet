@@ -15,7 +15,8 @@ import ./targets { Entry }
 // The words are centered on their footprint. The leader is a thin line from them to their owner.
 pub data Label { words: Text, kind: Kind, size: F64, area: Footprint, leader: Leader? }
 
-pub data Leader { from: Point, to: Point }
+pub type Leader { pub readonly from: Point, pub readonly to: Point }
+  claim not owners.passes_under_hub(@from, @to)
 
 // Sizes are in millimeters.
 pub table Kind | size: F64 {
@@ -296,7 +297,8 @@ fn Room.find(
 fn Room.leader_to(self, anchor: Spot, area: Footprint) -> (Leader, F64)? {
   from = area.exit_toward(anchor.point)
   if from.is_within(anchor.radius + shortest_leader, anchor.point)
-      or not area.core().is_within(0.01, from) {
+      or not area.core().is_within(0.01, from)
+      or owners.passes_under_hub(from, anchor.point) {
     return none
   }
 

@@ -3,6 +3,7 @@
 import ./chart { Drawing }
 import ./footprint { Footprint }
 import ./plane { Point }
+import ./window { hub_radius }
 
 // A dot, a mark, or a point of a figure.
 pub data Spot { point: Point, radius: F64 = 0.0, is_solid: Bool = false }
@@ -117,4 +118,11 @@ pub fn Owner.is_behind(self, dots: [Spot], from: Point) -> Bool {
     dot.point.is_within(dot.radius + clearance, dot.point.nearest_between(end, from))
       and not dot.point.is_within(dot.radius + @anchor.radius, end)
   })
+}
+
+// Whether a line would go under the cover's hub on its way to a point outside it, and so seem to
+// end at the pole. A line to a point at the hub's very edge can't have the whole clearance.
+pub fn passes_under_hub(from: Point, to: Point) -> Bool {
+  to.radius() > hub_radius
+    and plane.center.nearest_between(to, from).radius() < min(hub_radius + clearance, to.radius())
 }

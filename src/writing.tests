@@ -297,11 +297,13 @@ test "a name that isn't promised is left off if it has no clear line" {
   expect not checked(example_sky(), -28.0).layer("star-names").any(text => text.words == "Gacrux")
 }
 
+// Among the Messier objects' numbers, its only room is across the pole.
 test "from Singapore or Manila, Dubhe's name isn't across the pole from it" {
-  (latitude, list) = each((1.35, example_targets), (15.0, messier))
+  (latitude, list, has_room) = each((1.35, example_targets, true), (15.0, messier, false))
   printed = checked(example_sky(), latitude, listed: target_list.parse(list))
-  text = printed.layer("star-names").first_where(text => text.words == "Dubhe")
-    else panic("there's room for it")
+  name = printed.layer("star-names").first_where(text => text.words == "Dubhe")
+  expect (name is not none) == has_room
+  text = name else return
   expect pointed_to(text, printed.layer("leaders").map(leader => leader.lines()[0]))
     .all(end => distance_to_segment(plane.center, text.middle(), end) > 3.2)
 }
