@@ -633,3 +633,25 @@ test "--faintest is a number from -30 to 30" with scenarios {
     expect run_command("--help").stdout.contains("--faintest MAG")
   })
 }
+
+const summer_stars = """
+  name,ra_deg,dec,mag
+  Vega,279.23,38.78,0.0
+  Deneb,310.36,45.28,1.3
+  Altair,297.7,8.87,0.8
+  """
+
+test "a run without targets leaves my own key.svg" with scenarios {
+  mine = "name,ra_deg,dec,mag\nCapella,79.17,46.0,0.1\nCanopus,95.99,-52.7,-0.7\n"
+  with_tool(() => {
+    scenarios.write_file("o/key.svg", mine)
+    expect run_with_stars("", summer_stars) == CommandResult {
+      stdout: "Plotted 3 stars and 0 figures. Left out: 0 never rising, 0 thinned.\n",
+    }
+
+    expect read_file("o/key.svg") == mine
+    expect run_command("{bristol} --stars o/key.svg --out other") == CommandResult {
+      stdout: "Plotted 1 star and 0 figures. Left out: 1 never rising, 0 thinned.\n",
+    }
+  })
+}
