@@ -655,3 +655,45 @@ test "a run without targets leaves my own key.svg" with scenarios {
     }
   })
 }
+
+// Files that a person might keep beside the sheets, some of them much like a key.
+type Keepsake = bytes(List<u8>) | drawing | disc | start_of_key(u8) | altered_key(u8) | quoted_key
+
+fn Keepsake.contents(self, key_sheet: Str, disc: Str) -> List<u8> {
+  title_end = (key_sheet.find_bytes("</title>") else panic("it has a title")) + 8
+  match self {
+    :bytes(bytes) => bytes
+    :drawing => concat([
+      "<svg xmlns='http://www.w3.org/2000/svg'>\n<title>Key to the targets</title>\n",
+      " ".repeat(500),
+      "</svg>\n",
+    ])
+    :disc => concat([disc])
+    :start_of_key(size) => concat([key_sheet.bytes[..Int(size) % title_end]])
+    :altered_key(at) =>
+      concat([key_sheet.bytes[..Int(at) % title_end], "#", key_sheet.bytes[Int(at) % title_end..]])
+    :quoted_key => concat(["<!-- Mine -->\n", key_sheet])
+  }
+}
+
+test "a run without targets changes no file but its two discs, unless it's a key that it made" (
+  keepsake: Keepsake,
+) with scenarios {
+  with_tool(() => {
+    expect run_command("{oslo} --stars stars --targets targets --out made").exit_code == 0
+    mine = keepsake.contents(saved("made/key.svg"), saved("made/stars.svg"))
+    for name in ["key.svg", "key.svg.bak", "notes.svg", "old/key.svg"] {
+      scenarios.write_file("o/{name}", mine)
+    }
+
+    before = files_in("o")
+    expect run_command("{oslo} --stars stars --out o").exit_code == 0
+    var after = files_in("o")
+    after.retain((name, _) => name != "stars.svg" and name != "cover.svg")
+    expect after == before
+
+    // With targets, the key's place is the program's.
+    expect run_command("{oslo} --stars stars --targets targets --out o").exit_code == 0
+    expect saved("o/key.svg") == saved("made/key.svg")
+  })
+}
