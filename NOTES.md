@@ -29,6 +29,7 @@ None.
     to a figure, unless that dot touches the owner's. Only a name that rule 12 promises may break
     this, and only if it has no other place.
 16. No name's or number's line goes under the hub on its way to a point outside the hub.
+17. A run without `--targets` never deletes a file of mine.
 
 ## Other rules
 - The wheel has no 29 February. Use the line between 28 February and 1 March.
@@ -71,7 +72,9 @@ None.
 - The cover loses its note on clocks beyond 67 degrees of latitude, and the town's name beyond 76.
 - A list that's in the place of any of the three sheets is refused as a bad option, even in a run
   that makes no key.
-- A run replaces the sheets in its folder, and removes an old key if it has no targets. It stops if
-  any of the three is a symbolic link or a folder. If there's no room for the new sheets beside the
-  old ones, the old ones stay. A run that's killed, or whose disk breaks, may leave hidden drafts
-  and no cover or key, until the next run.
+- A run replaces the sheets that it makes, whoever made the files of those names. It stops if any of
+  the three is a symbolic link or a folder. If there's no room for the new sheets beside the old
+  ones, the old ones stay. A run that's killed, or whose disk breaks, may leave hidden drafts and no
+  cover or key, until the next run.
+- The drafts' names, such as `.key.svg.draft`, are the program's own, and every run clears them.
+- A key.svg that the run has no permission to read counts as mine, and stays.

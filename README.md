@@ -57,11 +57,15 @@ faint they are, so that the figure is whole. The targets' marks, the key and the
 
 Targets that rise are numbered in the list's order, and are never thinned. Each is printed with its
 greatest height, and the date on which it gets there at `--hour`. That's a whole hour from 0 to 23
-on the outer row, and 21 by default. Daylight is ignored. A run without `--targets` removes an old
-key.
+on the outer row, and 21 by default. Daylight is ignored.
 
     7. Orion Nebula (nebula): 33° high on 31 January
     Omega Centauri (cluster): never rises
+
+A run with `--targets` replaces key.svg. A run without removes it only if it's a key that this
+program made, which it tells by the first three lines: the sheet's own `<svg>` tag, letter for
+letter, and then `<title>Key to the targets</title>`. Any other key.svg stays. If you edit a key and
+keep those lines, save it under another name.
 
 A name or number that could be taken for a neighbor's is joined to its owner by a thin line. Read a
 number with the pin above it. Every number is printed, and so are the 20 brightest stars' names if
@@ -158,6 +162,7 @@ Also only tested:
 - Finding a time zone's offsets, and inventing a sky.
 - A run that fails partway, or two runs at once, never leave sheets from two different wheels. A
   full disk leaves the old wheel as it was.
+- A run without `--targets` removes an old key, and leaves any other key.svg as it was.
 
 Checked on every run: the latitude, longitude, zone, `--hour`, `--per-patch` and `--faintest` are
 in range.

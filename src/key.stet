@@ -26,6 +26,11 @@ table Column | left: F64 | heading: Str {
 const mark_left = 7.2
 const name_width = 42.0
 
+const page_title = "Key to the targets"
+
+// Every key begins with these three lines, which is how a later run knows it from a person's file.
+pub const opening: Text = sheet.page(page_title, "").trim_suffix("</svg>\n")
+
 pub fn svg(town: Str, meeting: Meeting, entries: [Entry]) -> Text {
   var headings = List<Html>(), lines = List<Html>(), placed = List<(Entry, Point)>()
   for at, entry in entries {
@@ -51,7 +56,7 @@ pub fn svg(town: Str, meeting: Meeting, entries: [Entry]) -> Text {
     {lines}</g>
     {marks.group(placed, navy)}
     """
-  sheet.page("Key to the targets", body)
+  sheet.page(page_title, body)
 }
 
 fn title(town: Str, meeting: Meeting) -> List<Html> {

@@ -172,7 +172,7 @@ fn as_text(contents: [u8]) -> Str {
   }
 }
 
-// A run with no key still removes the old one, so the key's place is never safe for a list.
+// The key's place is refused even in a run that makes no key, since the next run may make one.
 fn protect_list(list: cli.File?, folder: Path) {
   file = list else return
   for sheet in Sheet.all {
@@ -195,6 +195,7 @@ fn save_sheets(folder: Path, stars: Str, key_sheet: Text?, cover_disc: Str) {
   io.make_folders(folder)
   _lock = io.lock("{folder}/")
   refuse_unless_file(Sheet.key.path(folder))
+  takes_keys_place = key_sheet is not none or is_old_key(Sheet.key.path(folder))
   remove_drafts(folder)  // A run that was cut short may have left some.
   for (sheet, contents) in sheets {
     io.stage(sheet.path(folder), contents, at: sheet.draft(folder)) catch e {
@@ -204,7 +205,7 @@ fn save_sheets(folder: Path, stars: Str, key_sheet: Text?, cover_disc: Str) {
   }
 
   io.remove(Sheet.cover.path(folder))
-  io.remove(Sheet.key.path(folder))
+  if takes_keys_place { io.remove(Sheet.key.path(folder)) }
   for (sheet, _) in sheets { io.rename(sheet.draft(folder), sheet.path(folder)) }
 }
 
@@ -212,6 +213,12 @@ fn save_sheets(folder: Path, stars: Str, key_sheet: Text?, cover_disc: Str) {
 fn refuse_unless_file(path: Path) {
   found = io.stat_no_follow(path) else return
   if found.kind != :file { fail io.error(path, :not_file) }
+}
+
+// A file that we may not read is someone else's.
+fn is_old_key(path: Path) -> Bool {
+  file = io.open(path) catch io.Error { reason: :missing | :denied, .. } { return false }
+  file.read_exact(0, key.opening.size) is some(start) and start == key.opening.bytes
 }
 
 fn remove_drafts(folder: Path) {

@@ -1,4 +1,5 @@
 // These tests run the real main on a simulated machine.
+import file_details
 import server/scenarios { CommandResult, check_concurrent, read_file, run_command }
 import ./printout
 
@@ -695,5 +696,29 @@ test "a run without targets changes no file but its two discs, unless it's a key
     // With targets, the key's place is the program's.
     expect run_command("{oslo} --stars stars --targets targets --out o").exit_code == 0
     expect saved("o/key.svg") == saved("made/key.svg")
+  })
+}
+
+// This is written out, so that a change to the sheets can't leave an earlier version's keys behind.
+const earlier_key = """
+  <svg xmlns="http://www.w3.org/2000/svg" width="194mm" height="224mm" viewBox="-97 -97 194 224"
+    font-family="Georgia, 'Liberation Serif', serif" text-anchor="middle">
+  <title>Key to the targets</title>
+  <path id='paper' d='M-97,-97 97,-97 97,127 -97,127Z' fill='white'/>
+  </svg>
+  """
+
+test "a key from an earlier version is removed, unless it may not be read" with scenarios {
+  is_readable = each(true, false)
+  with_tool(() => {
+    scenarios.write_file("o/key.svg", earlier_key)
+    if not is_readable {
+      scenarios.main_host().edit_disk(disk => {
+        with Fs, Disk, FileInfo, FileControl = edit disk { file_details.chmod("o/key.svg", 0) }
+      })
+    }
+
+    expect run_command("{oslo} --stars stars --out o").exit_code == 0
+    expect files_in("o").has("key.svg") != is_readable
   })
 }
