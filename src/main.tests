@@ -722,3 +722,30 @@ test "a key from an earlier version is removed, unless it may not be read" with 
     expect files_in("o").has("key.svg") != is_readable
   })
 }
+
+test "an option that's given twice is refused, and nothing is saved or removed" with scenarios {
+  listed = "{oslo} --stars stars --figures figures --targets targets --out o"
+  (options, name, again) = each(
+    (listed, "--targets", " more"),
+    (listed, "--targets", " targets"),
+    (listed, "--latitude", "=59.9"),
+    (listed, "--longitude", " 11"),
+    (listed, "--zone", " +1"),
+    (listed, "--stars", " stars"),
+    (listed, "--figures", " figures"),
+    (listed, "--out", " o/inner"),
+    ("{listed} --town Oslo", "--town", " Oslo"),
+    ("{listed} --per-patch 6", "--per-patch", " 6"),
+    ("{listed} --faintest 4", "--faintest", "=5"),
+    ("{listed} --hour 21", "--hour", " 22"),
+    ("{oslo} --invent 7 --out o", "--invent", " 7"),
+  )
+  with_tool(() => {
+    scenarios.write_file("more", "name,kind,ra_deg,dec\nM57,nebula,283.4,33.03\n")
+    expect run_command("{sydney} --stars stars --targets targets --out o").exit_code == 0
+    before = files_in("o")
+    result = run_command("{options} {name}{again}")
+    expect result.exit_code == 2 and result.stdout == ""
+    expect result.stderr.contains("{name} was given twice") and files_in("o") == before
+  })
+}
