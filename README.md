@@ -84,7 +84,7 @@ Targets have two limits:
   Every number is still printed.
 
 The exit code is 1 for a mistake in a list, 2 for a bad option or a file that can't be read, and 3
-if the sheets couldn't be saved.
+if the sheets couldn't be saved. An option that's given twice is a bad one, even with the same value.
 
 ## What's proved, and what's tested
 The proofs cover every input for which the code gives an answer. They're about what goes on the

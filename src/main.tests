@@ -109,16 +109,17 @@ test "figures aren't lost behind a comment that ends in a CR" with scenarios {
 }
 
 test "an option that's out of range is refused" with scenarios {
-  (name, value) = each(
-    ("--latitude", "90.1"),
-    ("--latitude", "nan"),
-    ("--longitude", "-181"),
-    ("--zone", "Oslo"),
-    ("--per-patch", "0"),
+  (name, value, others) = each(
+    ("--latitude", "90.1", "--longitude 10.75 --zone +1"),
+    ("--latitude", "nan", "--longitude 10.75 --zone +1"),
+    ("--longitude", "-181", "--latitude 59.9 --zone +1"),
+    ("--zone", "Oslo", "--latitude 59.9 --longitude 10.75"),
+    ("--per-patch", "0", oslo),
   )
   with_tool(() => {
-    result = run_command("{oslo} --stars stars --out o {name} {value}")
+    result = run_command("{others} --stars stars --out o {name} {value}")
     expect result.exit_code == 2 and result.stderr.contains(name)
+    expect result.stderr.contains("has to be")
   })
 }
 
