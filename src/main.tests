@@ -750,3 +750,16 @@ test "an option that's given twice is refused, and nothing is saved or removed" 
     expect result.stderr.contains("{name} was given twice") and files_in("o") == before
   })
 }
+
+test "a figure whose name is too long for the disc gets a warning" with scenarios {
+  name = "Summer{" Triangle".repeat(each(30, 300))}"
+  with_tool(() => {
+    scenarios.write_file("figures", "{name}: Vega, Deneb, Altair, Vega\n")
+    expect run_with_stars("--figures figures", summer_stars) == CommandResult {
+      stdout: "Plotted 3 stars and 1 figure. Left out: 0 never rising, 0 thinned.\n",
+      stderr: "star-wheel: warning: no room to name {name}\n",
+    }
+
+    expect files_in("o").keys().sorted() == ["cover.svg", "stars.svg"]
+  })
+}

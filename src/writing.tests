@@ -263,6 +263,14 @@ test "at 51.45° north, Bellatrix, Auriga and Aldebaran are all named, with ever
   expect printed.layer("leaders").size < words.size / 3
 }
 
+test "a figure with no room beside it is named from farther away" {
+  (latitude, listed, wanted): (F64, List<Target>, List<Text>) =
+    each((34.05, [], ["Gemini"]), (51.45, target_list.parse(messier), ["Orion", "Ursa Major"]))
+  names =
+    checked(example_sky(), latitude, listed: listed).layer("figure-names").map(text => text.words)
+  expect wanted.filter(name => not names.has(name)) == []
+}
+
 // The three dots of Orion's belt overlap.
 test "a star's line doesn't vanish under a neighbor, and seem to end there" {
   listed = each(target_list.parse(example_targets), [])
