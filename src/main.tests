@@ -763,3 +763,43 @@ test "a figure whose name is too long for the disc gets a warning" with scenario
     expect files_in("o").keys().sorted() == ["cover.svg", "stars.svg"]
   })
 }
+
+// Expects the warning to list just the figures that the saved disc has but doesn't name.
+fn expect_named_or_warned(result: CommandResult) {
+  printed = printout.read(saved("o/stars.svg"))
+  names = printed.layer("figure-names").map(text => text.words)
+  unnamed = printed.layer("figures").map(figure => figure.words).filter(name => not names.has(name))
+  expect result.exit_code == 0
+  expect result.stderr
+    == if unnamed.is_empty() {
+      ""
+    } else {
+      "star-wheel: warning: no room to name {unnamed.join(", ")}\n"
+    }
+}
+
+// Canopus never rises from Oslo, so its figures aren't plotted.
+type Member = mizar | alcor | canopus
+type Words = Int where 0 <= it <= 25
+
+test "every plotted figure is named on the disc or in the warning" (figures: [(Member, Words); 6])
+    with scenarios {
+  lines = List.filled_by(figures.size, at => {
+    "Figure {9 - at}{" Major".repeat(figures[at].1)}: {figures[at].0.name}\n"
+  })
+
+  with_tool(() => {
+    scenarios.write_file("figures", lines.join(""))
+    expect_named_or_warned(run_command("{oslo} --stars stars --figures figures --out o"))
+  })
+}
+
+test "so is every figure of an invented sky, when a heap of numbers takes their room"
+    with scenarios {
+  with_tool(() => {
+    scenarios.write_file("targets", "name,kind,ra,dec\n" + "Heap,galaxy,12.5,12\n".repeat(60))
+    result = run_command("{oslo} --invent 7 --targets targets --out o")
+    expect_named_or_warned(result)
+    expect result.stderr != ""
+  })
+}

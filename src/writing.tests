@@ -151,6 +151,19 @@ fn checked(
       figures.map(figure => distance_to_figure(text.middle(), figure)),
       pointed_to(text, leaders).map(end => distance_to_figure(end, figures[owner])),
     )
+
+    // Its line crosses no writing, however far it goes.
+    line = leaders.first_where(line => pointed_to(text, [line]).size == 1) else continue
+    crossed = texts.filter(other => {
+      other != text
+        and distance_to_segment(other.middle(), line[0], line[1]) < 30.0
+        and border(other).any(point => distance_to_segment(point, line[0], line[1]) < 0.2)
+        and List
+          .filled_by(1001, at => line[0].distance_to(line[1]) * F64(at) / 1000.0)
+          .any(along => covers(other, line[0].toward(line[1], along)))
+    })
+
+    expect crossed.map(other => "{text.words} across {other.words}") == []
   }
 
   names = printed.layer("star-names").map(text => text.words)
