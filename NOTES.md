@@ -30,6 +30,7 @@ None.
     this, and only if it has no other place.
 16. No name's or number's line goes under the hub on its way to a point outside the hub.
 17. A run without `--targets` never deletes a file of mine.
+18. Every plotted figure is named on the disc or in the warning.
 
 ## Other rules
 - The wheel has no 29 February. Use the line between 28 February and 1 March.

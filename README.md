@@ -71,6 +71,11 @@ A name or number that could be taken for a neighbor's is joined to its owner by 
 number with the pin above it. Every number is printed, and so are the 20 brightest stars' names if
 they have 20 letters at most. Other names are left off if there's no room.
 
+If a plotted figure has no name on the disc, one line on standard error says so. The sheets are still
+saved, and the exit code is 0.
+
+    star-wheel: warning: no room to name Auriga, Sagittarius
+
 The line from a star's name doesn't go under another star that's of magnitude 4 or brighter, or
 belongs to a figure, unless the two dots touch. There's one limit: each of those 20 names is printed
 even if it has no other place, and then its line may go under such a star.
@@ -128,6 +133,8 @@ Proved of the writing:
   have a name and are of magnitude 2 or brighter, if they have 20 letters at most. It's only tested
   that the brightest stars come first, that letters are counted correctly, that the writing is large
   enough to read, and that the search for room ends.
+- Every plotted figure either has a label or is on the warning's list, and never both. Printing that
+  list, and its order, are only tested.
 - Each label is checked against the others as it's placed, so no two overlap. The measuring that
   this relies on is only tested.
 - Each line is checked as it's made, so none goes under the hub to a point outside it. That measuring

@@ -122,6 +122,17 @@ pub fn place(plotted: Chart, entries: [Entry] = []) -> List<Label> {
   room.labels
 }
 
+// Returns the names of the figures that found no room, in their order. No two figures share a name.
+pub fn unnamed(drawings: [chart.Drawing], placed: [Label]) -> List<Text> {
+  claim every drawing in drawings {
+    result.has(drawing.name) != is_printed(drawing.name, :figure, placed)
+  }
+
+  drawings
+    .map(drawing => drawing.name)
+    .filter(name => not placed.any(label => label.kind == :figure and label.words == name))
+}
+
 // Returns all that a star's name or a number could be taken for, starting with the targets' marks,
 // and the stars' names in the order of their dots.
 fn star_names(dots: [Dot], entries: [Entry]) -> (List<Spot>, List<Request>) {

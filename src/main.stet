@@ -13,6 +13,7 @@ import ./dials
 import ./figure_list
 import ./invented
 import ./key
+import ./labels
 import ./projection { Projection }
 import ./sky { Magnitude, Sky, Target }
 import ./star_disc
@@ -86,13 +87,19 @@ fn run(options: Options) {
 
   risen = entries.filter_map(entry => entry)
   key_sheet: Text? = if options.targets is none { none } else { key.svg(town.name, meeting, risen) }
+  placed = labels.place(plotted, risen)
   save_sheets(
     options.out.path(),
-    star_disc.svg(plotted, view, risen),
+    star_disc.svg(plotted, view, placed, risen),
     key_sheet,
     cover.svg(town),
   ) catch e {
     fail Failure.not_saved("the discs weren't saved: {e}")
+  }
+
+  unnamed = labels.unnamed(plotted.drawings, placed)
+  if not unnamed.is_empty() {
+    Log.line("star-wheel: warning: no room to name {system.unquoted_line(unnamed.join(", "))}")
   }
 
   Console.print(summary(plotted))

@@ -17,9 +17,8 @@ const month_start = star_disc_radius - 5.2
 // This shows on the sky, and also on a white star that a mark lies over.
 const target_green = "#4cc98a"
 
-pub fn svg(plotted: Chart, view: Projection, entries: [Entry] = []) -> Text {
+pub fn svg(plotted: Chart, view: Projection, placed: [Label], entries: [Entry] = []) -> Text {
   days = calendar.rim_days()
-  placed = labels.place(plotted, entries)
   disc: List<Html> = [
     "<circle r='{star_disc_radius}' fill='{cream}'/>\n",
     // The sky runs on under the cover, so that a window that's cut a little wide shows no edge.

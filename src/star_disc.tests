@@ -4,7 +4,8 @@ import ./printout { Printout, degrees_apart }
 import ./sky
 
 fn disc_with(dots: List<chart.Dot>) -> Text {
-  svg(Chart { dots, drawings: [], never_rise: 0, thinned: 0 }, Projection { latitude: -33.87 })
+  plotted = Chart { dots, drawings: [], never_rise: 0, thinned: 0 }
+  svg(plotted, Projection { latitude: -33.87 }, labels.place(plotted))
 }
 
 test "the rim has a cell for each day" {
@@ -23,7 +24,7 @@ test "a star's name can't break the picture" {
 
 fn empty_disc(latitude: projection.Latitude) -> Printout {
   printout.read(
-    svg(Chart { dots: [], drawings: [], never_rise: 0, thinned: 0 }, Projection { latitude })
+    svg(Chart { dots: [], drawings: [], never_rise: 0, thinned: 0 }, Projection { latitude }, [])
   )
 }
 
@@ -69,7 +70,8 @@ fn is_at(written: Point, point: Point) -> Bool { written.distance_to(point) < 0.
 test "every dot, line and name of the chart is on the disc, in its place" {
   view = Projection { latitude: each(51.5, 0.0, -33.87) }
   plotted = chart.plot(invented.invent(7), view, 6)
-  printed = printout.read(svg(plotted, view))
+  placed = labels.place(plotted)
+  printed = printout.read(svg(plotted, view, placed))
 
   circles = printed.layer("stars")
   expect circles.size == plotted.dots.size and circles.size > 500
@@ -89,7 +91,6 @@ test "every dot, line and name of the chart is on the disc, in its place" {
     for index, written in paths[at].lines().join([]) { expect is_at(written, points[index]) }
   }
 
-  placed = labels.place(plotted)
   for (kind, layer) in [(labels.Kind.figure, "figure-names"), (:star, "star-names")] {
     (written, expected) = (printed.layer(layer), placed.filter(label => label.kind == kind))
     expect written.map(text => text.words) == expected.map(label => label.words)

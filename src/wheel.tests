@@ -4,6 +4,7 @@ import ./clocks { Clocks, Offset }
 import ./cover { Town }
 import ./invented
 import ./key
+import ./labels
 import ./plane { Point }
 import ./printout { Mark, Printout }
 import ./projection { Latitude, Projection }
@@ -30,8 +31,9 @@ fn entries(view: Projection) -> List<Entry> {
 fn sheets(latitude: Latitude) -> (Printout, Printout) {
   view = Projection { latitude }
   settings = Clocks { standard: Offset { minutes: 60 }, summer: Offset { minutes: 120 } }
+  (plotted, risen) = (chart.plot(invented.invent(7), view, 1), entries(view))
   (
-    printout.read(star_disc.svg(chart.plot(invented.invent(7), view, 1), view, entries(view))),
+    printout.read(star_disc.svg(plotted, view, labels.place(plotted, risen), risen)),
     printout.read(cover.svg(Town { name: "Elm", latitude, longitude: 10.0, clocks: settings })),
   )
 }

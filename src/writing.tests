@@ -4,6 +4,7 @@ import ./chart
 import ./clocks { Offset }
 import ./figure_list
 import ./invented
+import ./labels
 import ./lettering
 import ./plane { Point }
 import ./printout { Mark, Printout }
@@ -108,7 +109,7 @@ fn checked(
   plotted = chart.plot(heavens, view, per_patch)
   meeting = Meeting { hour: 21, longitude: 0.0, offset: Offset { minutes: 0 } }
   entries = targets.enter(listed, view, meeting).filter_map(entry => entry)
-  printed = printout.read(star_disc.svg(plotted, view, entries))
+  printed = printout.read(star_disc.svg(plotted, view, labels.place(plotted, entries), entries))
   (texts, leaders) =
     (all_writing(printed), printed.layer("leaders").map(leader => leader.lines()[0]))
   for at, text in texts {
