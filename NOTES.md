@@ -49,6 +49,9 @@ None.
   within 18 mm. If a star's line from there would break rule 15, its name may go anywhere in the
   sky, on a line that crosses no writing. It's left off if there's no such place, or if its only room
   within 18 mm is across the hub.
+- A figure that's still unnamed may then be named anywhere in the sky, but takes no other name's
+  place, and lies on no bright dot or mark. No figure's line crosses writing, though it may go under
+  a star. It ends near the figure's middle, or on its nearest clear part if that way is blocked.
 - Writing also gets a line when its owner is only narrowly the nearest, when something else is
   nearer to its letters, or when it's more than 3 mm from its owner. A line ends at the owner's
   center, or on a part of a figure that's clear of other figures if it has one.

@@ -69,9 +69,10 @@ keep those lines, save it under another name.
 
 A name or number that could be taken for a neighbor's is joined to its owner by a thin line. Read a
 number with the pin above it. Every number is printed, and so are the 20 brightest stars' names if
-they have 20 letters at most. Other names are left off if there's no room.
+they have 20 letters at most. Other stars' names are left off if there's no room.
 
-If a plotted figure has no name on the disc, one line on standard error says so. The sheets are still
+A figure's name that has no room beside it is set farther away, on a line that crosses no writing.
+If any plotted figure still has no name, one line on standard error lists them. The sheets are still
 saved, and the exit code is 0.
 
     star-wheel: warning: no room to name Auriga, Sagittarius
@@ -157,6 +158,7 @@ Only tested, by reading the SVG back and measuring it:
 - Each name and number is nearest to its owner or joined to it, and none overlaps another, leaves
   the sky or lies under the hub. The tests include 120 targets in one place.
 - A star name's line goes under no other bright star or figure's star, within the limit above.
+- A figure's line crosses no writing.
 - Each line of the key leads by its number to the right mark, and lining up its date with the hour
   puts that mark on the meridian, to within half a division.
 - The key holds 120 targets with nothing overlapping, however long their names.

@@ -61,7 +61,7 @@ type Room {
   ink: InkMap,
   landmarks: List<Spot>,
   labels: List<Label> = [],
-  too_wide: Map<(Kind, (Int, Int)), F64> = Map(),
+  too_wide: Map<(Kind, Effort, (Int, Int)), F64> = Map(),
 }
 
 spec fn are_apart(labels: [Label]) -> Bool {
@@ -84,7 +84,8 @@ spec fn rank_of(at: Int, dots: [Dot]) -> Int {
 }
 
 // The names that are promised choose first, since a number fits in a smaller gap. The numbers are
-// next, those of heaps last. Then figures and the other stars take what room is left.
+// next, those of heaps last. Then figures and the other stars take what room is left near them.
+// Last, the figures that found none look farther away, so that they take no other name's place.
 pub fn place(plotted: Chart, entries: [Entry] = []) -> List<Label> {
   claim are_apart(result)
   claim every entry in entries { is_printed(number_of(entry), :target, result) }
@@ -117,6 +118,13 @@ pub fn place(plotted: Chart, entries: [Entry] = []) -> List<Label> {
 
   for rank, name in names {
     if rank >= names_promised or letters_in(name.words) > most_letters { room.offer(name, spots) }
+  }
+
+  left_off = Set.of(unnamed(plotted.drawings, room.labels))
+  for at, drawing in plotted.drawings {
+    if not left_off.has(drawing.name) { continue }
+    request = Request { words: drawing.name, kind: :figure, owner: figures[at] }
+    room.offer(request, figure_spots, :far)
   }
 
   room.labels
@@ -191,16 +199,16 @@ fn standoff(entry: Entry, entries: [Entry]) -> F64 {
 }
 
 // A large catalog has thousands of names that can't fit, so a search that's failed isn't repeated.
-fn Room.offer(edit self, request: Request, spots: [Spot]) {
+fn Room.offer(edit self, request: Request, spots: [Spot], effort: Effort = :modest) {
   claim if are_apart(old @labels) { are_apart(@labels) }
   claim every label in old @labels { is_printed(label.words, label.kind, @labels) }
 
-  origin = (request.kind, request.owner.anchor.point.square(1.0))
+  origin = (request.kind, effort, request.owner.anchor.point.square(1.0))
   width = lettering.width(request.words, request.kind.size)
   if @too_wide.get(origin) is some(failed) and width >= failed { return }
 
-  // A name whose best place nearby would mislead may go as far as it needs to.
-  var found = @find(request, request.kind.size, spots, :modest, may_mislead: true)
+  // A star's name whose best place nearby would mislead may go as far as it needs to.
+  var found = @find(request, request.kind.size, spots, effort, may_mislead: true)
   if found?.leader is some(line) and @misleads(request, line) {
     found = @find(request, request.kind.size, spots, :far)
   }
@@ -240,6 +248,7 @@ spec fn is_fit_for(label: Label, request: Request, spots: [Spot], others: [Label
     and (every other in others { not other.area.overlaps(label.area) })
     and match label.leader {
       some(line) => identical(line.to, request.owner.anchor.point)
+        or any point in request.owner.clear { identical(line.to, point) }
       none => request.owner.is_plain(label.area, spots)
     }
 }
@@ -271,30 +280,30 @@ fn Room.find(
     }
 
     // On a full disc, this is the quick way out.
-    if not middle.is_within(sky_radius, plane.center)
-        or travel + @ink.at(middle).covering >= lowest {
+    allowance = min(effort.covering, lowest - travel)
+    if not middle.is_within(sky_radius, plane.center) or @ink.at(middle).covering >= allowance {
       continue
     }
 
     area = footprint.at(middle, width, height) else continue
     if area.is_within(anchor.radius + 0.1, anchor.point) { continue }
-    covering = @ink.cost_of_covering(area, min(effort.covering, lowest - travel)) else continue
-    var cost = travel + covering
+    var cost = travel + (@ink.cost_of_covering(area, allowance) else continue)
     var leader: Leader? = none
     if not request.owner.is_plain(area, spots) {
-      (line, line_cost) = @leader_to(anchor, area) else continue
-      leader = line
-      cost += line_cost
-      if cost >= lowest
-          or (effort == :far and @labels.any(other => other.area.is_crossed(line.from, line.to)))
-          or (not may_mislead and @misleads(request, line)) {
-        continue
+      spares_writing = effort == :far or request.kind == :figure
+      var joined = @leader_to(anchor, area, spares_writing)
+      if joined is none and effort == :far and request.owner.nearest_clear(middle) is some(end) {
+        joined = @leader_to(end, area, spares_writing)
       }
 
+      (line, line_cost) = joined else continue
+      leader = line
+      cost += line_cost
+      if cost >= lowest or (not may_mislead and @misleads(request, line)) { continue }
       if request.owner.is_screened(line.from, spots) { cost += screened_cost }
     }
 
-    if cost < lowest and not @labels.any(other => other.area.overlaps(area)) {
+    if cost < lowest and not @labels.any(other => other.is_in_the_way(area)) {
       best = Label { words: request.words, kind: request.kind, size, area, leader }
       lowest = cost
     }
@@ -303,13 +312,20 @@ fn Room.find(
   best
 }
 
+// Nothing may lie on other writing, or on a figure's leader. The ink map is too coarse to be sure.
+fn Label.is_in_the_way(self, area: Footprint) -> Bool {
+  @area.overlaps(area)
+    or (@kind == :figure and @leader is some(line) and area.is_crossed(line.from, line.to))
+}
+
 // Returns a leader and its cost, or none if a reader couldn't see that it joins the two. It runs to
 // the owner's very center, which tells apart dots or marks that overlap.
-fn Room.leader_to(self, anchor: Spot, area: Footprint) -> (Leader, F64)? {
+fn Room.leader_to(self, anchor: Spot, area: Footprint, spares_writing: Bool) -> (Leader, F64)? {
   from = area.exit_toward(anchor.point)
   if from.is_within(anchor.radius + shortest_leader, anchor.point)
       or not area.core().is_within(0.01, from)
-      or owners.passes_under_hub(from, anchor.point) {
+      or owners.passes_under_hub(from, anchor.point)
+      or (spares_writing and @labels.any(other => other.area.is_crossed(from, anchor.point))) {
     return none
   }
 

@@ -79,3 +79,13 @@ test "a name that found no room doesn't keep off a shorter one" {
   unnamed = List.filled(20, dot("x".repeat(1000), 0.0, 30.0))
   expect labels_for(unnamed + [dot("Vega", 0.0, 30.0)]).map(label => label.words) == ["Vega"]
 }
+
+test "a figure's name goes as far as it has to, rather than lie on a bright dot" {
+  field = List
+    .filled_by(1600, at => dot("", F64(at % 40) * 2.0 - 40.0, F64(at / 40) * 2.0 - 20.0))
+    .filter(star => star.point.radius() < 69.0)
+  lyra = Drawing { name: "Lyra", stars: [Point { x: 1.0, y: 25.0 }], curves: [] }
+  [label] = labels_for(field, [lyra]) else panic("there's room beyond the dots")
+  expect label.leader?.to == lyra.stars[0] and label.area.middle.distance_to(lyra.stars[0]) > 30.0
+  expect field.all(star => label.area.distance_to(star.point) > 0.0)
+}

@@ -778,6 +778,33 @@ fn expect_named_or_warned(result: CommandResult) {
     }
 }
 
+const example_stars: Str = embed "../example/stars.csv"
+const example_figures: Str = embed "../example/figures.txt"
+const example_targets: Str = embed "../example/targets.csv"
+const messier: Str = embed "../test/messier.csv"
+
+const singapore = "--latitude 1.35 --longitude 103.82 --zone +8"
+
+test "the example lists give a warning only for a figure that has no name" with scenarios {
+  (options, plotted) = each(
+    (
+      "--latitude 34.05 --longitude -118.24 --zone -8",
+      "148 stars and 24 figures. Left out: 13 never rising, 2",
+    ),
+    ("{singapore} --targets targets", "161 stars and 25 figures. Left out: 0 never rising, 2"),
+    ("{bristol} --targets messier", "141 stars and 23 figures. Left out: 21 never rising, 1"),
+  )
+  with_tool(() => {
+    scenarios.write_file("stars", example_stars)
+    scenarios.write_file("figures", example_figures)
+    scenarios.write_file("targets", example_targets)
+    scenarios.write_file("messier", messier)
+    result = run_command("{options} --stars stars --figures figures --out o")
+    expect result.stdout.starts_with("Plotted {plotted} thinned.\n")
+    expect_named_or_warned(result)
+  })
+}
+
 // Canopus never rises from Oslo, so its figures aren't plotted.
 type Member = mizar | alcor | canopus
 type Words = Int where 0 <= it <= 25
@@ -794,11 +821,11 @@ test "every plotted figure is named on the disc or in the warning" (figures: [(M
   })
 }
 
-test "so is every figure of an invented sky, when a heap of numbers takes their room"
+test "so is every figure of an invented sky, when the Messier objects take their room"
     with scenarios {
   with_tool(() => {
-    scenarios.write_file("targets", "name,kind,ra,dec\n" + "Heap,galaxy,12.5,12\n".repeat(60))
-    result = run_command("{oslo} --invent 7 --targets targets --out o")
+    scenarios.write_file("targets", messier)
+    result = run_command("{singapore} --invent 20 --targets targets --out o")
     expect_named_or_warned(result)
     expect result.stderr != ""
   })

@@ -9,8 +9,10 @@ import ./window { hub_radius }
 pub data Spot { point: Point, radius: F64 = 0.0, is_solid: Bool = false }
 
 // Of all the spots that a kind of writing could be taken for, those from `first` up to `end` are
-// the owner's, and the others are its rivals. A line from the writing goes to the anchor.
-pub data Owner { first: Int, end: Int, anchor: Spot }
+// the owner's, and the others are its rivals. A line from the writing goes to the anchor. If the
+// way there is blocked, it may go to one of a figure's `clear` points, which no other figure is
+// near.
+pub data Owner { first: Int, end: Int, anchor: Spot, clear: List<Point> = [] }
 
 // A rival has to be a quarter farther than the owner, and at least this many millimeters. A reader
 // couldn't judge less, and a figure's line may pass this much nearer than any of its points.
@@ -47,13 +49,15 @@ pub fn of_figures(drawings: [Drawing]) -> (List<Spot>, List<Owner>) {
       y: points.map(point => point.y).sum() / F64(points.size),
     }
 
-    anchor = points.min_by(
-      point => (is_shared(point, at, figures_by_square), point.distance_to(average))
-    ) else panic("a drawing has a star")
+    clear = points.filter(point => not is_shared(point, at, figures_by_square))
+    anchor = clear.min_by(point => point.distance_to(average))
+      else points.min_by(point => point.distance_to(average))
+      else panic("a drawing has a star")
     figures.push(Owner {
       first: spots.size,
       end: spots.size + points.size,
       anchor: Spot { point: anchor },
+      clear,
     })
 
     spots.append(points.map(point => Spot { point }))
@@ -69,6 +73,10 @@ fn is_shared(point: Point, figure: Int, figures_by_square: Map<(Int, Int), List<
   [column - 1, column, column + 1].any(x => [row - 1, row, row + 1].any(y => {
     figures_by_square.get((x, y)) is some(figures) and figures.any(other => other != figure)
   }))
+}
+
+pub fn Owner.nearest_clear(self, from: Point) -> Spot? {
+  Spot { point: try @clear.min_by(point => point.distance_to(from)) }
 }
 
 // Whether the owner is close to the writing, and plainly nearer than any rival. A reader may judge

@@ -277,9 +277,13 @@ test "at 51.45° north, Bellatrix, Auriga and Aldebaran are all named, with ever
   expect printed.layer("leaders").size < words.size / 3
 }
 
+// In the last case, writing hems in Gemini's middle, so its line has to go to another part.
 test "a figure with no room beside it is named from farther away" {
-  (latitude, listed, wanted): (F64, List<Target>, List<Text>) =
-    each((34.05, [], ["Gemini"]), (51.45, target_list.parse(messier), ["Orion", "Ursa Major"]))
+  (latitude, listed, wanted): (F64, List<Target>, List<Text>) = each(
+    (34.05, [], ["Gemini"]),
+    (51.45, target_list.parse(messier), ["Orion", "Ursa Major"]),
+    (34.05, target_list.parse(messier), ["Gemini"]),
+  )
   names =
     checked(example_sky(), latitude, listed: listed).layer("figure-names").map(text => text.words)
   expect wanted.filter(name => not names.has(name)) == []
