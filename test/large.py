@@ -22,13 +22,19 @@ with open("figures.txt", "w") as file:
 
 
 def plot(per_patch, *options):
-    """Returns the position of each star on the disc."""
+    """Checks the warning of unnamed figures, and returns the position of each star on the disc."""
     start = time.monotonic()
-    subprocess.run([os.environ["PROGRAM"], "--latitude", "35", "--longitude", "0", "--zone", "UTC",
-                    "--stars", "stars.csv", "--figures", "figures.txt", "--per-patch",
-                    str(per_patch), "--out", "wheel", *options], check=True)
+    run = subprocess.run([os.environ["PROGRAM"], "--latitude", "35", "--longitude", "0", "--zone",
+                          "UTC", "--stars", "stars.csv", "--figures", "figures.txt", "--per-patch",
+                          str(per_patch), "--out", "wheel", *options],
+                         check=True, stderr=subprocess.PIPE, text=True)
     print(f"--per-patch {per_patch} took {time.monotonic() - start:.1f} s")
-    dots = xml.parse("wheel/stars.svg").find(".//*[@id='stars']")
+    disc = xml.parse("wheel/stars.svg")
+    dots, figures, names = (disc.find(f".//*[@id='{group}']")
+                            for group in ("stars", "figures", "figure-names"))
+    named = {name.text for name in names}
+    unnamed = ", ".join(figure[0].text for figure in figures if figure[0].text not in named)
+    assert run.stderr == (f"star-wheel: warning: no room to name {unnamed}\n" if unnamed else "")
     return {int(dot[0].text): (float(dot.get("cx")), float(dot.get("cy"))) for dot in dots}
 
 
