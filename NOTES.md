@@ -1,7 +1,10 @@
 # Notes
 
 ## Open questions about the spec
-None.
+- **Should a figure's line keep clear of stars too?** Rule 15 is only for stars' names, and a
+  figure's line is only asked to cross no writing. So on a crowded disc, a figure's gold line may go
+  under another figure's star, though it goes on to its own. Forbidding that would cost more figures
+  their names.
 
 ## Rules that must always hold
 1. When I line up a date with an hour, the window shows the stars that are above my horizon then,
@@ -47,8 +50,8 @@ None.
 - A figure's star that never rises is dropped, and its line is drawn as far as the edge of the sky.
 - Figures, and the other named stars of magnitude 2 or brighter, are labeled where there's room
   within 18 mm. If a star's line from there would break rule 15, its name may go anywhere in the
-  sky, on a line that crosses no writing. It's left off if there's no such place, or if its only room
-  within 18 mm is across the hub.
+  sky, on a line that crosses no writing. It's left off if there's no such place, or if its only
+  room within 18 mm is across the hub.
 - A figure that's still unnamed may then be named anywhere in the sky, but takes no other name's
   place, and lies on no bright dot or mark. No figure's line crosses writing, though it may go under
   a star. It ends near the figure's middle, or on its nearest clear part if that way is blocked.

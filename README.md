@@ -90,7 +90,7 @@ Targets have two limits:
   Every number is still printed.
 
 The exit code is 1 for a mistake in a list, 2 for a bad option or a file that can't be read, and 3
-if the sheets couldn't be saved. An option that's given twice is a bad one, even with the same value.
+if the sheets couldn't be saved. An option that's given twice is bad, even with the same value.
 
 ## What's proved, and what's tested
 The proofs cover every input for which the code gives an answer. They're about what goes on the
@@ -134,12 +134,12 @@ Proved of the writing:
   have a name and are of magnitude 2 or brighter, if they have 20 letters at most. It's only tested
   that the brightest stars come first, that letters are counted correctly, that the writing is large
   enough to read, and that the search for room ends.
-- Every plotted figure either has a label or is on the warning's list, and never both. Printing that
-  list, and its order, are only tested.
+- Every plotted figure either has a label or is on the warning's list, and never both. That goes by
+  its name. It's only tested that names differ, and that the list is printed in the figures' order.
 - Each label is checked against the others as it's placed, so no two overlap. The measuring that
   this relies on is only tested.
-- Each line is checked as it's made, so none goes under the hub to a point outside it. That measuring
-  is only tested too.
+- Each line is checked as it's made, so none goes under the hub to a point outside it. That
+  measuring is only tested too.
 
 It isn't proved that a name or number points to the right thing. The search for a label's place
 checks that it's plainly nearest to its owner, or else has a line that ends there. The rest is only

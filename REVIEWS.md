@@ -1,4 +1,6 @@
 # Reviews
+Both bugs below have since been fixed, and so have the points on figures' names, key.svg and options
+that are given twice. The owner has settled that `--faintest` leaves a figure's stars.
 
 ## 7 January 2027, of commit 1f08086
 One bug was found.
