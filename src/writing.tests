@@ -289,6 +289,17 @@ test "a figure with no room beside it is named from farther away" {
   expect wanted.filter(name => not names.has(name)) == []
 }
 
+test "from Mumbai or Los Angeles, no other figure's name is written across Pegasus" {
+  (latitude, listed, name): (F64, List<Target>, Str) =
+    each((19.08, [], "Perseus"), (34.05, target_list.parse(messier), "Cassiopeia"))
+  printed = checked(example_sky(), latitude, listed: listed)
+  text = printed.layer("figure-names").first_where(text => text.words == name)
+    else panic("there's room for it")
+  pegasus = printed.layer("figures").first_where(figure => figure.words == "Pegasus")
+    else panic("it's plotted")
+  expect pegasus.lines().join([]).filter(point => covers(text, point)) == []
+}
+
 // The three dots of Orion's belt overlap.
 test "a star's line doesn't vanish under a neighbor, and seem to end there" {
   listed = each(target_list.parse(example_targets), [])
