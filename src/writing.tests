@@ -65,6 +65,14 @@ fn covers(text: Mark, point: Point) -> Bool {
   seen.y.abs() < 0.57 * size and seen.x.abs() < lettering.width(text.words, size) / 2.0
 }
 
+// Returns 0 for a point that the writing covers.
+fn distance_to_writing(point: Point, text: Mark) -> F64 {
+  [:writing(middle, turn, size)] = text.outlines else panic("it's text")
+  seen = printout.step(plane.center, -turn, point.x - middle.x, point.y - middle.y)
+  max(seen.x.abs() - lettering.width(text.words, size) / 2.0, 0.0)
+    .hypot(max(seen.y.abs() - 0.57 * size, 0.0))
+}
+
 fn distance_to_segment(point: Point, from: Point, to: Point) -> F64 {
   (x, y) = (to.x - from.x, to.y - from.y)
   if x == 0.0 and y == 0.0 { return point.distance_to(from) }
@@ -167,6 +175,8 @@ fn checked(
     expect crossed.map(other => "{text.words} across {other.words}") == []
   }
 
+  expect_figures_told_apart(heavens.figures, plotted.dots, printed)
+
   names = printed.layer("star-names").map(text => text.words)
   promised = bright.filter(dot => dot.name != "" and dot.magnitude <= 2000).first_items(20)
   for dot in promised { expect dot.name.char_count() > 20 or names.has(dot.name) }
@@ -188,6 +198,38 @@ fn checked(
   }
 
   printed
+}
+
+// No figure's name touches the ink of another figure, whether that's a line or a star.
+fn expect_figures_told_apart(figures: [Figure], dots: [chart.Dot], printed: Printout) {
+  dots_by_star = Map.of(dots, dot => (dot.star, dot))
+  for path in printed.layer("figures") {
+    figure = figures.first_where(figure => figure.name == path.words) else panic("it's listed")
+    stars = figure.strokes.join([]).filter_map(index => dots_by_star.get(index))
+    for text in printed.layer("figure-names") {
+      if text.words == figure.name { continue }
+      is_across = lies_across(text, path)
+        or stars.any(dot => distance_to_writing(dot.point, text) < dot.radius())
+      expect (if is_across { "{text.words} across {figure.name}" } else { "" }) == ""
+    }
+  }
+}
+
+// A figure's lines are drawn in steps of a millimeter at most.
+fn lies_across(text: Mark, path: Mark) -> Bool {
+  (middle, reach) = (text.middle(), lettering.width(text.words, 2.5) / 2.0 + 3.0)
+  for line in path.lines() {
+    for at in 1..line.size {
+      (from, to) = (line[at - 1], line[at])
+      if not from.is_within(reach, middle) or from == to { continue }
+      for step in 0..=20 {
+        point = from.toward(to, from.distance_to(to) * F64(step) / 20.0)
+        if distance_to_writing(point, text) < path.style.stroke_width / 2.0 { return true }
+      }
+    }
+  }
+
+  false
 }
 
 // Whether a star's name has no place with a line that's well clear of the other dots and the hub.
@@ -421,6 +463,28 @@ test "any crowd is labeled by the rules, by the pole or by the edge too" (
   })
 
   _ = checked(Sky { stars, figures }, 51.45, listed: listed)
+}
+
+// Some figures are a lone star, some share stars, and some run off the edge of the sky.
+test "any tangle of figures is named by the rules, however faint their stars" (
+  samples: [Sample; 20],
+  middle: Step,
+) {
+  stars = samples.map(sample => {
+    star(
+      "",
+      F64(100 + 4 * sample.east),
+      F64(18 + 5 * middle + 2 * sample.north),
+      sample.magnitude * 1300,
+    )
+  })
+
+  figures = List.filled_by(10, at => Figure {
+    name: "F{at}{"n".repeat(samples[at].letters)}",
+    strokes: [List.filled_by(1 + at % 4, step => (2 * at + step) % stars.size)],
+  })
+
+  _ = checked(Sky { stars, figures }, 51.45)
 }
 
 // The hub's edge is about 6 degrees from the pole.
