@@ -34,6 +34,7 @@
 16. No name's or number's line goes under the hub on its way to a point outside the hub.
 17. A run without `--targets` never deletes a file of mine.
 18. Every plotted figure is named on the disc or in the warning.
+19. A figure's name never lies across another figure's lines or stars, even ones that they share.
 
 ## Other rules
 - The wheel has no 29 February. Use the line between 28 February and 1 March.
@@ -52,6 +53,7 @@
   within 18 mm. If a star's line from there would break rule 15, its name may go anywhere in the
   sky, on a line that crosses no writing. It's left off if there's no such place, or if its only
   room within 18 mm is across the hub.
+- A figure's name keeps 0.2 mm from other figures' dots, and from the middle of their lines.
 - A figure that's still unnamed may then be named anywhere in the sky, but takes no other name's
   place, and lies on no bright dot or mark. No figure's line crosses writing, though it may go under
   a star. It ends near the figure's middle, or on its nearest clear part if that way is blocked.

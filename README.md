@@ -72,6 +72,7 @@ number with the pin above it. Every number is printed, and so are the 20 brighte
 they have 20 letters at most. Other stars' names are left off if there's no room.
 
 A figure's name that has no room beside it is set farther away, on a line that crosses no writing.
+Near or far, it never lies across another figure's lines or stars.
 If any plotted figure still has no name, one line on standard error lists them. The sheets are still
 saved, and the exit code is 0.
 
@@ -158,7 +159,7 @@ Only tested, by reading the SVG back and measuring it:
 - Each name and number is nearest to its owner or joined to it, and none overlaps another, leaves
   the sky or lies under the hub. The tests include 120 targets in one place.
 - A star name's line goes under no other bright star or figure's star, within the limit above.
-- A figure's line crosses no writing.
+- A figure's name lies across no other figure, and its line crosses no writing.
 - Each line of the key leads by its number to the right mark, and lining up its date with the hour
   puts that mark on the meridian, to within half a division.
 - The key holds 120 targets with nothing overlapping, however long their names.

@@ -26,7 +26,7 @@ pub fn Dot.radius(self) -> F64 {
 }
 
 // What can be seen of a figure: its stars that rise, and the curves that join them.
-pub data Drawing { name: Text, stars: List<Point>, curves: List<List<Point>> }
+pub data Drawing { name: Text, stars: List<Dot>, curves: List<List<Point>> }
 
 pub data Chart {
   dots: List<Dot>,  // brightest first
@@ -148,16 +148,7 @@ pub fn plot(
 
   // Faint stars go last, so that they can't change which of the others stay.
   shown = thinning.drop_faint(thinned.kept, faintest)
-  dots = shown.map(kept => {
-    star = heavens.stars[kept.star]
-    Dot {
-      star: kept.star,
-      name: star.name,
-      point: view.place(star.position),
-      magnitude: star.magnitude,
-      is_in_figure: kept.is_in_figure,
-    }
-  })
+  dots = shown.map(kept => dot_of(kept.star, heavens.stars, view, kept.is_in_figure))
 
   // What thinning claims of the stars that it keeps is then true of their dots.
   prove every at, kept in shown { stands_for(dots[at], kept, heavens.figures) }
@@ -251,12 +242,23 @@ fn patch_of(point: Point) -> Patch {
   Patch { column, row }
 }
 
+fn dot_of(index: Int, stars: [sky.Star], view: Projection, has_figure: Bool) -> Dot {
+  star = stars[index]
+  Dot {
+    star: index,
+    name: star.name,
+    point: view.place(star.position),
+    magnitude: star.magnitude,
+    is_in_figure: has_figure,
+  }
+}
+
 // Returns none if no star of the figure rises.
 fn draw(figure: sky.Figure, stars: [sky.Star], view: Projection) -> Drawing? {
   risen = Set.of(figure.strokes.join([]))
     .keys()
-    .map(index => stars[index].position)
-    .filter(position => view.rises(position))
+    .filter(index => view.rises(stars[index].position))
+    .map(index => dot_of(index, stars, view, true))
   if risen.is_empty() { return none }
 
   var curves = List<List<Point>>()
@@ -266,7 +268,7 @@ fn draw(figure: sky.Figure, stars: [sky.Star], view: Projection) -> Drawing? {
     }
   }
 
-  Drawing { name: figure.name, stars: risen.map(position => view.place(position)), curves }
+  Drawing { name: figure.name, stars: risen, curves }
 }
 
 // Returns the parts of the great circle between two stars that ever rise. A straight line wouldn't

@@ -55,7 +55,7 @@ test "a figure's line runs from star to star" {
 test "a line to a star that never rises stops at the edge" {
   chart = plot(joined([star("a", 0.0, -20.0), star("b", 0.0, -60.0)]), london, 1)
   expect chart.dots.map(dot => dot.name) == ["a"]
-  expect chart.drawings[0].stars == [chart.dots[0].point]
+  expect chart.drawings[0].stars == [chart.dots[0]]
   [curve] = chart.drawings[0].curves else panic("one line is one curve")
   expect sky_radius - 1.0 < curve[curve.size - 1].radius() <= sky_radius
 }

@@ -42,6 +42,17 @@ pub fn Footprint.core(self) -> Footprint {
   Footprint { ..self, half_width: min(@half_width, max(2.0, 0.6 * @half_width)) }
 }
 
+pub fn Footprint.grown(self, margin: F64) -> Footprint {
+  Footprint { ..self, half_width: @half_width + margin, half_height: @half_height + margin }
+}
+
+// Returns the least x and y of any part, and the greatest.
+pub fn Footprint.bounds(self) -> (Point, Point) {
+  x = @half_width * @down.y.abs() + @half_height * @down.x.abs()
+  y = @half_width * @down.x.abs() + @half_height * @down.y.abs()
+  (Point { x: @middle.x - x, y: @middle.y - y }, Point { x: @middle.x + x, y: @middle.y + y })
+}
+
 // Returns 0 for a point inside.
 pub fn Footprint.distance_to(self, point: Point) -> F64 { @gap_to(point).radius() }
 

@@ -2,6 +2,7 @@
 
 import unicode
 import ./chart { Chart, Dot }
+import ./figure_map { FigureMap }
 import ./footprint { Footprint }
 import ./ink { Ink, InkMap }
 import ./lettering
@@ -52,16 +53,19 @@ const leader_cost = 3.0
 // A label would sooner go far than have its leader go under the dot next to its owner.
 const screened_cost = Effort.modest.budget
 
-// `standoff` is how far from the owner the label would best be.
-data Request { words: Text, kind: Kind, owner: Owner, standoff: F64 = 0.0 }
+// `standoff` is how far from the owner the label would best be. If the owner is a figure, `figure`
+// is its index among the chart's drawings.
+data Request { words: Text, kind: Kind, owner: Owner, standoff: F64 = 0.0, figure: Int? = none }
 
 // `landmarks` are the dots that a star's line would seem to end at, if it went under one.
-// `too_wide` has the narrowest name that found no room from each square millimeter.
+// `too_wide` has the narrowest name that found no room, by the square millimeters that its owner is
+// drawn in. All of them count, since what's in the way of one figure may be part of its neighbor.
 type Room {
   ink: InkMap,
+  figures: FigureMap,
   landmarks: List<Spot>,
   labels: List<Label> = [],
-  too_wide: Map<(Kind, Effort, (Int, Int)), F64> = Map(),
+  too_wide: Map<(Kind, Effort, List<(Int, Int)>), F64> = Map(),
 }
 
 spec fn are_apart(labels: [Label]) -> Bool {
@@ -96,7 +100,14 @@ pub fn place(plotted: Chart, entries: [Entry] = []) -> List<Label> {
   }
 
   (spots, names) = star_names(plotted.dots, entries)
-  (figure_spots, figures) = owners.of_figures(plotted.drawings)
+  (figure_spots, figure_owners) = owners.of_figures(plotted.drawings)
+  figures = List.filled_by(plotted.drawings.size, at => Request {
+    words: plotted.drawings[at].name,
+    kind: :figure,
+    owner: figure_owners[at],
+    figure: at,
+  })
+
   numbers = List.filled_by(entries.size, at => Request {
     words: number_of(entries[at]),
     kind: :target,
@@ -110,21 +121,21 @@ pub fn place(plotted: Chart, entries: [Entry] = []) -> List<Label> {
   landmarks = plotted.dots
     .filter(dot => dot.magnitude <= faintest_avoided or dot.is_in_figure)
     .map(dot => Spot { point: dot.point, radius: dot.radius() })
-  var room = Room { ink: ink_of(plotted.dots, figure_spots, promised), landmarks }
-  for request in promised { room.insist(request, spots) }
-  for at, drawing in plotted.drawings {
-    room.offer(Request { words: drawing.name, kind: :figure, owner: figures[at] }, figure_spots)
+  var room = Room {
+    ink: ink_of(plotted.dots, figure_spots, promised),
+    figures: FigureMap(plotted.drawings),
+    landmarks,
   }
 
+  for request in promised { room.insist(request, spots) }
+  for figure in figures { room.offer(figure, figure_spots) }
   for rank, name in names {
     if rank >= names_promised or letters_in(name.words) > most_letters { room.offer(name, spots) }
   }
 
   left_off = Set.of(unnamed(plotted.drawings, room.labels))
-  for at, drawing in plotted.drawings {
-    if not left_off.has(drawing.name) { continue }
-    request = Request { words: drawing.name, kind: :figure, owner: figures[at] }
-    room.offer(request, figure_spots, :far)
+  for figure in figures {
+    if left_off.has(figure.words) { room.offer(figure, figure_spots, :far) }
   }
 
   room.labels
@@ -203,7 +214,8 @@ fn Room.offer(edit self, request: Request, spots: [Spot], effort: Effort = :mode
   claim if are_apart(old @labels) { are_apart(@labels) }
   claim every label in old @labels { is_printed(label.words, label.kind, @labels) }
 
-  origin = (request.kind, effort, request.owner.anchor.point.square(1.0))
+  own = spots[request.owner.first..request.owner.end]
+  origin = (request.kind, effort, own.map(spot => spot.point.square(1.0)))
   width = lettering.width(request.words, request.kind.size)
   if @too_wide.get(origin) is some(failed) and width >= failed { return }
 
@@ -287,6 +299,7 @@ fn Room.find(
 
     area = footprint.at(middle, width, height) else continue
     if area.is_within(anchor.radius + 0.1, anchor.point) { continue }
+    if request.figure is some(figure) and @figures.is_across_another(figure, area) { continue }
     var cost = travel + (@ink.cost_of_covering(area, allowance) else continue)
     var leader: Leader? = none
     if not request.owner.is_plain(area, spots) {

@@ -11,11 +11,11 @@ fn labels_for(dots: List<Dot>, drawings: List<Drawing> = []) -> List<Label> {
 }
 
 test "figures and bright stars are named, near where they are" {
-  lyra = Drawing { name: "Lyra", stars: [Point { x: 0.0, y: 30.0 }], curves: [] }
+  lyra = Drawing { name: "Lyra", stars: [dot("Vega", 0.0, 30.0)], curves: [] }
   labels =
     labels_for([dot("Vega", 0.0, 30.0), dot("", 20.0, 0.0), dot("Dim", 40.0, 0.0, 2001)], [lyra])
   expect labels.map(label => label.words) == ["Vega", "Lyra"]
-  expect labels.all(label => label.area.middle.distance_to(lyra.stars[0]) < 6.0)
+  expect labels.all(label => label.area.middle.distance_to(lyra.stars[0].point) < 6.0)
 }
 
 test "a name moves aside for a star, and for the edge" {
@@ -57,7 +57,7 @@ test "in a crowd, no name lies on another" (offsets: [(Offset, Offset); 12]) {
 test "faint stars alone never keep a name off" {
   haze =
     List.filled_by(6400, at => dot("", F64(at % 80) / 2.0 - 20.0, F64(at / 80) / 2.0 + 15.0, 4001))
-  lyra = Drawing { name: "Lyra Major", stars: [Point { x: 0.0, y: 35.0 }], curves: [] }
+  lyra = Drawing { name: "Lyra Major", stars: [dot("", 0.0, 35.0, 4001)], curves: [] }
   [label] = labels_for(haze, [lyra]) else panic("it has one name")
   expect label.leader is none
 }
@@ -84,8 +84,9 @@ test "a figure's name goes as far as it has to, rather than lie on a bright dot"
   field = List
     .filled_by(1600, at => dot("", F64(at % 40) * 2.0 - 40.0, F64(at / 40) * 2.0 - 20.0))
     .filter(star => star.point.radius() < 69.0)
-  lyra = Drawing { name: "Lyra", stars: [Point { x: 1.0, y: 25.0 }], curves: [] }
+  lyra = Drawing { name: "Lyra", stars: [dot("", 1.0, 25.0)], curves: [] }
   [label] = labels_for(field, [lyra]) else panic("there's room beyond the dots")
-  expect label.leader?.to == lyra.stars[0] and label.area.middle.distance_to(lyra.stars[0]) > 30.0
+  expect label.leader?.to == lyra.stars[0].point
+    and label.area.middle.distance_to(lyra.stars[0].point) > 30.0
   expect field.all(star => label.area.distance_to(star.point) > 0.0)
 }

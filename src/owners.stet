@@ -66,7 +66,9 @@ pub fn of_figures(drawings: [Drawing]) -> (List<Spot>, List<Owner>) {
   (spots, figures)
 }
 
-fn points_of(drawing: Drawing) -> List<Point> { drawing.stars + drawing.curves.join([]) }
+fn points_of(drawing: Drawing) -> List<Point> {
+  drawing.stars.map(dot => dot.point) + drawing.curves.join([])
+}
 
 fn is_shared(point: Point, figure: Int, figures_by_square: Map<(Int, Int), List<Int>>) -> Bool {
   (column, row) = point.square(1.0)

@@ -19,7 +19,9 @@ test "a rival counts if it's nearer to the middle, or to an end, or by its rim" 
 }
 
 fn row_of_stars(from: Int, to: Int) -> Drawing {
-  Drawing { name: "", stars: range_of(from, to).map(x => Point { x: F64(x), y: 30.0 }), curves: [] }
+  stars = range_of(from, to)
+    .map(x => chart.Dot { star: x, name: "", point: Point { x: F64(x), y: 30.0 }, magnitude: 0 })
+  Drawing { name: "", stars, curves: [] }
 }
 
 fn range_of(from: Int, to: Int) -> List<Int> { List.filled_by(to - from + 1, at => from + at) }
@@ -27,5 +29,6 @@ fn range_of(from: Int, to: Int) -> List<Int> { List.filled_by(to - from + 1, at 
 test "a figure's anchor is near its middle, but off other figures if it can be" {
   (spots, figures) = of_figures([row_of_stars(0, 10), row_of_stars(4, 8), row_of_stars(20, 24)])
   expect figures.map(figure => figure.anchor.point.x) == [2.0, 6.0, 22.0]
-  expect spots[figures[1].first..figures[1].end].map(own => own.point) == row_of_stars(4, 8).stars
+  expect spots[figures[1].first..figures[1].end].map(own => own.point)
+    == row_of_stars(4, 8).stars.map(dot => dot.point)
 }

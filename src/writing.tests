@@ -81,7 +81,8 @@ fn distance_to_segment(point: Point, from: Point, to: Point) -> F64 {
 }
 
 fn distance_to_figure(point: Point, figure: chart.Drawing) -> F64 {
-  var nearest = figure.stars.map(own => own.distance_to(point)).min() else panic("it has a star")
+  var nearest =
+    figure.stars.map(own => own.point.distance_to(point)).min() else panic("it has a star")
   for curve in figure.curves {
     for at in 1..curve.size {
       nearest = min(nearest, distance_to_segment(point, curve[at - 1], curve[at]))
