@@ -830,3 +830,46 @@ test "so is every figure of an invented sky, when the Messier objects take their
     expect result.stderr != ""
   })
 }
+
+const walled_stars = """
+  name,ra_deg,dec,mag
+  Core,90,50,3
+  W1,90.00,55.00,2.5
+  W2,91.94,54.83,2.5
+  W3,93.75,54.33,2.5
+  W4,95.30,53.54,2.5
+  W5,96.50,52.50,2.5
+  W6,97.24,51.29,2.5
+  W7,97.50,50.00,2.5
+  W8,97.24,48.71,2.5
+  W9,96.50,47.50,2.5
+  W10,95.30,46.46,2.5
+  W11,93.75,45.67,2.5
+  W12,91.94,45.17,2.5
+  W13,90.00,45.00,2.5
+  W14,88.06,45.17,2.5
+  W15,86.25,45.67,2.5
+  W16,84.70,46.46,2.5
+  W17,83.50,47.50,2.5
+  W18,82.76,48.71,2.5
+  W19,82.50,50.00,2.5
+  W20,82.76,51.29,2.5
+  W21,83.50,52.50,2.5
+  W22,84.70,53.54,2.5
+  W23,86.25,54.33,2.5
+  W24,88.06,54.83,2.5
+  """
+
+test "a figure that's walled in by another's stars gets the warning" with scenarios {
+  wall = List.filled_by(25, at => "W{at % 24 + 1}").join(", ")
+  with_tool(() => {
+    scenarios.write_file("figures", "Heart: Core\nWall: {wall}\n")
+    result = run_with_stars("--figures figures", walled_stars)
+    expect result == CommandResult {
+      stdout: "Plotted 25 stars and 2 figures. Left out: 0 never rising, 0 thinned.\n",
+      stderr: "star-wheel: warning: no room to name Heart\n",
+    }
+
+    expect_named_or_warned(result)
+  })
+}

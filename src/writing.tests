@@ -343,6 +343,15 @@ test "from Mumbai or Los Angeles, no other figure's name is written across Pegas
   expect pegasus.lines().join([]).filter(point => covers(text, point)) == []
 }
 
+test "from Marseille, Gemini's line doesn't lead under Aldebaran" {
+  printed = checked(example_sky(), 43.3, listed: target_list.parse(example_targets))
+  text = printed.layer("figure-names").first_where(text => text.words == "Gemini") else return
+  dot = printed.layer("stars").first_where(dot => dot.words == "Aldebaran") else panic("it rises")
+  [:circle(center, radius)] = dot.outlines else panic("a star is a circle")
+  expect pointed_to(text, printed.layer("leaders").map(leader => leader.lines()[0]))
+    .all(end => distance_to_segment(center, text.middle(), end) > radius)
+}
+
 // The three dots of Orion's belt overlap.
 test "a star's line doesn't vanish under a neighbor, and seem to end there" {
   listed = each(target_list.parse(example_targets), [])
