@@ -201,19 +201,38 @@ fn checked(
   printed
 }
 
-// No figure's name touches the ink of another figure, whether that's a line or a star.
+// No figure's name touches the ink of another figure, whether that's a line or a star. Its line
+// goes under no star of another, unless they share that star, or the line ends on its dot.
 fn expect_figures_told_apart(figures: [Figure], dots: [chart.Dot], printed: Printout) {
   dots_by_star = Map.of(dots, dot => (dot.star, dot))
-  for path in printed.layer("figures") {
-    figure = figures.first_where(figure => figure.name == path.words) else panic("it's listed")
-    stars = figure.strokes.join([]).filter_map(index => dots_by_star.get(index))
-    for text in printed.layer("figure-names") {
-      if text.words == figure.name { continue }
-      is_across = lies_across(text, path)
-        or stars.any(dot => distance_to_writing(dot.point, text) < dot.radius())
-      expect (if is_across { "{text.words} across {figure.name}" } else { "" }) == ""
+  members = Map.of(figures, figure => (figure.name, figure.strokes.join([])))
+  leaders = printed.layer("leaders").map(leader => leader.lines()[0])
+  paths = printed.layer("figures")
+  var mistakes = List<Text>()
+  for text in printed.layer("figure-names") {
+    leader = leaders.first_where(line => pointed_to(text, [line]).size == 1)
+    own = members.get(text.words) else panic("it's a figure's name")
+    for path in paths {
+      if path.words == text.words { continue }
+      stars = (members.get(path.words) else panic("it's a figure")).filter_map(
+        index => dots_by_star.get(index)
+      )
+      if lies_across(text, path)
+          or stars.any(dot => distance_to_writing(dot.point, text) < dot.radius()) {
+        mistakes.push("{text.words} across {path.words}")
+      }
+
+      line = leader else continue
+      passed = stars.filter(dot => distance_to_segment(dot.point, line[0], line[1]) < dot.radius())
+      if passed.any(
+        dot => not own.has(dot.star) and dot.point.distance_to(line[1]) > dot.radius()
+      ) {
+        mistakes.push("{text.words} under {path.words}")
+      }
     }
   }
+
+  expect mistakes == []
 }
 
 // A figure's lines are drawn in steps of a millimeter at most.
@@ -420,6 +439,65 @@ test "a name's line finds the gap among stars of magnitude 4, or a figure's fain
 test "a promised name is printed at full size even if every line would go under a star" {
   [name] = walled_vega(4000, false, 0, 0).layer("star-names") else panic("it's promised")
   expect name.outlines is [:writing(_, _, size)] and size == 1.9
+}
+
+// Returns a lone star, in a ring of others that's too tight for a name and has a gap.
+fn walled_core(magnitude: sky.Magnitude, gap: Int = 0, toward: Int = 0) -> List<Star> {
+  core = star("", 100.0, 20.0, 3000)
+  [core] + List.filled_by(60 - gap / 6, at => Star {
+    name: "",
+    position: sphere.travel(core.position, F64(toward + gap / 2 + 6 * at), 3.0),
+    magnitude,
+  })
+}
+
+// Returns a figure of the stars from `first` up to `end`, with no lines.
+fn dotted(name: Str, first: Int, end: Int) -> Figure {
+  Figure { name, strokes: List.filled_by(end - first, at => [first + at]) }
+}
+
+fn named_figures(stars: List<Star>, figures: List<Figure>) -> List<Text> {
+  checked(Sky { stars, figures }, 51.45).layer("figure-names").map(text => text.words).sorted()
+}
+
+test "a figure's line finds the gap among another figure's stars, however faint" {
+  stars = walled_core(each(3000, 7000), 60, 45 * each(0..8))
+  expect named_figures(stars, [dotted("Heart", 0, 1), dotted("Wall", 1, stars.size)])
+    == ["Heart", "Wall"]
+}
+
+// Heart's search fails first, from the same place and with a shorter name.
+test "a figure's line may go under the stars that it shares, though they wall in its neighbor" {
+  stars = walled_core(3000)
+  figures = [dotted("Heart", 0, 1), dotted("Wall", 1, 61), dotted("The Whole", 0, 61)]
+  expect named_figures(stars, figures) == ["The Whole", "Wall"]
+}
+
+// The large dot's rim is 2.02 degrees from its center.
+test "a figure's line may end on another figure's dot, or just beside it" {
+  stars = [star("", 100.0, 20.0, 0), star("", 100.0, 20.0 + each(0.0, 1.0, 2.0, 2.1), 5000)]
+  expect named_figures(stars, [dotted("Horse", 0, 1), dotted("Rider", 1, 2)]) == ["Horse", "Rider"]
+}
+
+test "the Plough is part of Ursa Major, and both are named" {
+  stars = [
+    star("Dubhe", 165.93, 61.75, 1800),
+    star("Merak", 165.46, 56.38, 2400),
+    star("Phecda", 178.46, 53.69, 2400),
+    star("Megrez", 183.86, 57.03, 3300),
+    star("Alioth", 193.51, 55.96, 1800),
+    star("Mizar", 200.98, 54.93, 2200),
+    star("Alkaid", 206.89, 49.31, 1900),
+    star("Tania", 155.58, 41.5, 3100),
+    star("Talitha", 134.8, 48.04, 3100),
+    star("Muscida", 127.57, 60.72, 3400),
+  ]
+  plough: List<Int> = [6, 5, 4, 3, 2, 1, 0, 3]
+  figures = [
+    Figure { name: "Ursa Major", strokes: [plough, [0, 9], [1, 8], [2, 7]] },
+    Figure { name: "Plough", strokes: [plough] },
+  ]
+  expect named_figures(stars, figures) == ["Plough", "Ursa Major"]
 }
 
 test "an invented sky is labeled by the rules" {
