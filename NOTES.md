@@ -1,10 +1,7 @@
 # Notes
 
 ## Open questions about the spec
-- **Should a figure's line keep clear of stars too?** Rule 15 is only for stars' names, and a
-  figure's line is only asked to cross no writing. So on a crowded disc, a figure's gold line may go
-  under another figure's star, though it goes on to its own. Forbidding that would cost more figures
-  their names.
+None.
 
 ## Rules that must always hold
 1. When I line up a date with an hour, the window shows the stars that are above my horizon then,
@@ -35,6 +32,8 @@
 17. A run without `--targets` never deletes a file of mine.
 18. Every plotted figure is named on the disc or in the warning.
 19. A figure's name never lies across another figure's lines or stars, even ones that they share.
+20. A figure name's line never goes under a star of another figure, unless the two figures share that
+    star, or the line ends on its dot.
 
 ## Other rules
 - The wheel has no 29 February. Use the line between 28 February and 1 March.
@@ -56,7 +55,7 @@
 - A figure's name keeps 0.2 mm from other figures' dots, and from the middle of their lines.
 - A figure that's still unnamed may then be named anywhere in the sky, but takes no other name's
   place, and lies on no bright dot or mark. No figure's line crosses writing, though it may go under
-  a star. It ends near the figure's middle, or on its nearest clear part if that way is blocked.
+  a star that's in no figure. It ends near the figure's middle, or on its nearest clear part if that way is blocked.
 - Writing also gets a line when its owner is only narrowly the nearest, when something else is
   nearer to its letters, or when it's more than 3 mm from its owner. A line ends at the owner's
   center, or on a part of a figure that's clear of other figures if it has one.

@@ -72,9 +72,13 @@ number with the pin above it. Every number is printed, and so are the 20 brighte
 they have 20 letters at most. Other stars' names are left off if there's no room.
 
 A figure's name that has no room beside it is set farther away, on a line that crosses no writing.
-Near or far, it never lies across another figure's lines or stars.
-If any plotted figure still has no name, one line on standard error lists them. The sheets are still
-saved, and the exit code is 0.
+Near or far, it never lies across another figure's lines or stars. Its line may cross another
+figure's lines, but never goes under one of that figure's stars, unless the two share the star or
+the line ends on its dot. There's one limit: a name that has a line may still stand nearer to
+another figure, so follow the line.
+
+A figure's name that has no such place is left off, and one line on standard error lists those
+figures. The sheets are still saved, and the exit code is 0.
 
     star-wheel: warning: no room to name Auriga, Sagittarius
 
@@ -159,7 +163,8 @@ Only tested, by reading the SVG back and measuring it:
 - Each name and number is nearest to its owner or joined to it, and none overlaps another, leaves
   the sky or lies under the hub. The tests include 120 targets in one place.
 - A star name's line goes under no other bright star or figure's star, within the limit above.
-- A figure's name lies across no other figure, and its line crosses no writing.
+- A figure's name lies across no other figure. Its line crosses no writing, and goes under no other
+  figure's star, apart from those excused above.
 - Each line of the key leads by its number to the right mark, and lining up its date with the hour
   puts that mark on the meridian, to within half a division.
 - The key holds 120 targets with nothing overlapping, however long their names.

@@ -1,7 +1,8 @@
-// A map of where the figures are drawn, for keeping each one's name off the others.
+// A map of where the figures are drawn, for keeping each one's name and its line off the others.
 
 import ./chart { Drawing }
 import ./footprint { Footprint }
+import ./owners { Spot }
 import ./plane { Point }
 import ./projection { sky_radius }
 
@@ -17,12 +18,19 @@ data Piece { figure: Int, from: Point, to: Point, margin: F64 }
 
 // A piece is in the cell where it starts. With its margin, none goes farther than `reach` from
 // there.
-pub type FigureMap { cells: List<List<Piece>>, reach: F64 = 0.0 }
+pub type FigureMap {
+  cells: List<List<Piece>>,
+  reach: F64 = 0.0,
+  dots: Map<Int, Spot> = Map(),  // of all the figures' stars, by their indexes in the sky's list
+  members: List<Set<Int>> = [],  // those indexes, for each figure
+}
 
 pub fn FigureMap.new(drawings: [Drawing]) -> FigureMap {
   var map = FigureMap { cells: List.filled(cells_across * cells_across, List<Piece>()) }
   for figure, drawing in drawings {
+    map.members.push(Set.of(drawing.stars.map(dot => dot.star)))
     for dot in drawing.stars {
+      map.dots[dot.star] = Spot { point: dot.point, radius: dot.radius() }
       map.add(Piece { figure, from: dot.point, to: dot.point, margin: dot.radius() + gap })
     }
 
@@ -61,6 +69,12 @@ fn FigureMap.has_another_in(self, column: Int, row: Int, figure: Int, name: Foot
   @cells[row * cells_across + column].any(
     piece => piece.figure != figure and name.grown(piece.margin).is_crossed(piece.from, piece.to)
   )
+}
+
+// Whether the line from this figure's name would go under a star of another. A star that they share
+// doesn't count, and nor does a dot that the line ends on.
+pub fn FigureMap.is_under_another(self, figure: Int, from: Point, to: Point) -> Bool {
+  @dots.any((star, dot) => dot.is_passed(from, to) and not @members[figure].has(star))
 }
 
 // Returns a column for an x, or a row for a y. The outermost ones go on beyond the sky.

@@ -304,9 +304,9 @@ fn Room.find(
     var leader: Leader? = none
     if not request.owner.is_plain(area, spots) {
       spares_writing = effort == :far or request.kind == :figure
-      var joined = @leader_to(anchor, area, spares_writing)
+      var joined = @leader_to(anchor, area, spares_writing, request.figure)
       if joined is none and effort == :far and request.owner.nearest_clear(middle) is some(end) {
-        joined = @leader_to(end, area, spares_writing)
+        joined = @leader_to(end, area, spares_writing, request.figure)
       }
 
       (line, line_cost) = joined else continue
@@ -333,12 +333,19 @@ fn Label.is_in_the_way(self, area: Footprint) -> Bool {
 
 // Returns a leader and its cost, or none if a reader couldn't see that it joins the two. It runs to
 // the owner's very center, which tells apart dots or marks that overlap.
-fn Room.leader_to(self, anchor: Spot, area: Footprint, spares_writing: Bool) -> (Leader, F64)? {
+fn Room.leader_to(
+  self,
+  anchor: Spot,
+  area: Footprint,
+  spares_writing: Bool,
+  figure: Int?,
+) -> (Leader, F64)? {
   from = area.exit_toward(anchor.point)
   if from.is_within(anchor.radius + shortest_leader, anchor.point)
       or not area.core().is_within(0.01, from)
       or owners.passes_under_hub(from, anchor.point)
-      or (spares_writing and @labels.any(other => other.area.is_crossed(from, anchor.point))) {
+      or (spares_writing and @labels.any(other => other.area.is_crossed(from, anchor.point)))
+      or (figure is some(own) and @figures.is_under_another(own, from, anchor.point)) {
     return none
   }
 

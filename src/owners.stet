@@ -130,9 +130,16 @@ pub fn Owner.is_behind(self, dots: [Spot], from: Point) -> Bool {
   })
 }
 
-// Whether a line would go under the cover's hub on its way to a point outside it, and so seem to
-// end at the pole. A line to a point at the hub's very edge can't have the whole clearance.
+// Whether a line would go under the cover's hub, and so seem to end at the pole.
 pub fn passes_under_hub(from: Point, to: Point) -> Bool {
-  to.radius() > hub_radius
-    and plane.center.nearest_between(to, from).radius() < min(hub_radius + clearance, to.radius())
+  Spot { point: plane.center, radius: hub_radius }.is_passed(from, to)
+}
+
+// Whether a line would go under this on its way to a point outside it. A line to a point at its
+// very edge can't have the whole clearance.
+pub fn Spot.is_passed(self, from: Point, to: Point) -> Bool {
+  nearest = @point.nearest_between(to, from)
+  if not @point.is_within(@radius + clearance, nearest) { return false }
+  to_end = @point.distance_to(to)
+  to_end > @radius and @point.distance_to(nearest) < to_end
 }
