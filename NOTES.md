@@ -55,7 +55,8 @@ None.
 - A figure's name keeps 0.2 mm from other figures' dots, and from the middle of their lines.
 - A figure that's still unnamed may then be named anywhere in the sky, but takes no other name's
   place, and lies on no bright dot or mark. No figure's line crosses writing, though it may go under
-  a star that's in no figure. It ends near the figure's middle, or on its nearest clear part if that way is blocked.
+  a star that's in no figure. It ends near the figure's middle, or if that way is blocked, on the
+  nearest part that it can reach.
 - Writing also gets a line when its owner is only narrowly the nearest, when something else is
   nearer to its letters, or when it's more than 3 mm from its owner. A line ends at the owner's
   center, or on a part of a figure that's clear of other figures if it has one.

@@ -260,7 +260,7 @@ spec fn is_fit_for(label: Label, request: Request, spots: [Spot], others: [Label
     and (every other in others { not other.area.overlaps(label.area) })
     and match label.leader {
       some(line) => identical(line.to, request.owner.anchor.point)
-        or any point in request.owner.clear { identical(line.to, point) }
+        or any point in request.owner.ends { identical(line.to, point) }
       none => request.owner.is_plain(label.area, spots)
     }
 }
@@ -303,13 +303,7 @@ fn Room.find(
     var cost = travel + (@ink.cost_of_covering(area, allowance) else continue)
     var leader: Leader? = none
     if not request.owner.is_plain(area, spots) {
-      spares_writing = effort == :far or request.kind == :figure
-      var joined = @leader_to(anchor, area, spares_writing, request.figure)
-      if joined is none and effort == :far and request.owner.nearest_clear(middle) is some(end) {
-        joined = @leader_to(end, area, spares_writing, request.figure)
-      }
-
-      (line, line_cost) = joined else continue
+      (line, line_cost) = @join(request, area, effort) else continue
       leader = line
       cost += line_cost
       if cost >= lowest or (not may_mislead and @misleads(request, line)) { continue }
@@ -329,6 +323,21 @@ fn Room.find(
 fn Label.is_in_the_way(self, area: Footprint) -> Bool {
   @area.overlaps(area)
     or (@kind == :figure and @leader is some(line) and area.is_crossed(line.from, line.to))
+}
+
+// Returns a leader to the owner's anchor, and its cost. If that way is blocked, a far search takes
+// the nearest of a figure's other ends that it can reach.
+fn Room.join(self, request: Request, area: Footprint, effort: Effort) -> (Leader, F64)? {
+  spares_writing = effort == :far or request.kind == :figure
+  direct = @leader_to(request.owner.anchor, area, spares_writing, request.figure)
+  if direct is not none or effort != :far { return direct }
+
+  for point in request.owner.ends.sorted_by(end => end.distance_to(area.middle)) {
+    joined = @leader_to(Spot { point }, area, spares_writing, request.figure)
+    if joined is not none { return joined }
+  }
+
+  none
 }
 
 // Returns a leader and its cost, or none if a reader couldn't see that it joins the two. It runs to

@@ -10,9 +10,9 @@ pub data Spot { point: Point, radius: F64 = 0.0, is_solid: Bool = false }
 
 // Of all the spots that a kind of writing could be taken for, those from `first` up to `end` are
 // the owner's, and the others are its rivals. A line from the writing goes to the anchor. If the
-// way there is blocked, it may go to one of a figure's `clear` points, which no other figure is
-// near.
-pub data Owner { first: Int, end: Int, anchor: Spot, clear: List<Point> = [] }
+// way there is blocked, it may go to one of a figure's `ends`. Those are its points that no other
+// figure is near, or all of them if it has none such.
+pub data Owner { first: Int, end: Int, anchor: Spot, ends: List<Point> = [] }
 
 // A rival has to be a quarter farther than the owner, and at least this many millimeters. A reader
 // couldn't judge less, and a figure's line may pass this much nearer than any of its points.
@@ -50,14 +50,13 @@ pub fn of_figures(drawings: [Drawing]) -> (List<Spot>, List<Owner>) {
     }
 
     clear = points.filter(point => not is_shared(point, at, figures_by_square))
-    anchor = clear.min_by(point => point.distance_to(average))
-      else points.min_by(point => point.distance_to(average))
-      else panic("a drawing has a star")
+    ends = if clear.is_empty() { points } else { clear }
+    anchor = ends.min_by(point => point.distance_to(average)) else panic("a drawing has a star")
     figures.push(Owner {
       first: spots.size,
       end: spots.size + points.size,
       anchor: Spot { point: anchor },
-      clear,
+      ends,
     })
 
     spots.append(points.map(point => Spot { point }))
@@ -75,10 +74,6 @@ fn is_shared(point: Point, figure: Int, figures_by_square: Map<(Int, Int), List<
   [column - 1, column, column + 1].any(x => [row - 1, row, row + 1].any(y => {
     figures_by_square.get((x, y)) is some(figures) and figures.any(other => other != figure)
   }))
-}
-
-pub fn Owner.nearest_clear(self, from: Point) -> Spot? {
-  Spot { point: try @clear.min_by(point => point.distance_to(from)) }
 }
 
 // Whether the owner is close to the writing, and plainly nearer than any rival. A reader may judge

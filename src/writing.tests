@@ -364,7 +364,8 @@ test "from Mumbai or Los Angeles, no other figure's name is written across Pegas
 
 test "from Marseille, Gemini's line doesn't lead under Aldebaran" {
   printed = checked(example_sky(), 43.3, listed: target_list.parse(example_targets))
-  text = printed.layer("figure-names").first_where(text => text.words == "Gemini") else return
+  text = printed.layer("figure-names").first_where(text => text.words == "Gemini")
+    else panic("there's a way to one of its parts")
   dot = printed.layer("stars").first_where(dot => dot.words == "Aldebaran") else panic("it rises")
   [:circle(center, radius)] = dot.outlines else panic("a star is a circle")
   expect pointed_to(text, printed.layer("leaders").map(leader => leader.lines()[0]))
@@ -471,6 +472,14 @@ test "a figure's line may go under the stars that it shares, though they wall in
   stars = walled_core(3000)
   figures = [dotted("Heart", 0, 1), dotted("Wall", 1, 61), dotted("The Whole", 0, 61)]
   expect named_figures(stars, figures) == ["The Whole", "Wall"]
+}
+
+// Kite's middle is inside the wall, and its tail is outside. With a twin, no part is its alone.
+test "a figure's line goes to the one part that it can reach" {
+  stars = walled_core(3000) + [star("", 100.0, 21.0, 5000), star("", 100.0, 25.5, 5000)]
+  kite = Figure { name: "Kite", strokes: [[0], [61], [62]] }
+  twins: List<Figure> = each([], [Figure { ..kite, name: "Twin" }])
+  expect named_figures(stars, [kite, dotted("Wall", 1, 61)] + twins).has("Kite")
 }
 
 // The large dot's rim is 2.02 degrees from its center.
