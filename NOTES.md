@@ -53,6 +53,8 @@ None.
   sky, on a line that crosses no writing. It's left off if there's no such place, or if its only
   room within 18 mm is across the hub.
 - A figure's name keeps 0.2 mm from other figures' dots, and from the middle of their lines.
+- Of two figures that are drawn in just the same square millimeters, the later is left unnamed if
+  the earlier found no room for a name that's no wider.
 - A figure that's still unnamed may then be named anywhere in the sky, but takes no other name's
   place, and lies on no bright dot or mark. No figure's line crosses writing, though it may go under
   a star that's in no figure. It ends near the figure's middle, or if that way is blocked, on the

@@ -145,6 +145,9 @@ Proved of the writing:
   this relies on is only tested.
 - Each line is checked as it's made, so none goes under the hub to a point outside it. That
   measuring is only tested too.
+- Each figure's name is checked as it's placed, near or far, so none lies across another figure, or
+  has a line under another's star, apart from those excused. The map of the figures that this relies
+  on, and its measuring, are only tested. So is that a name is printed if it has a place.
 
 It isn't proved that a name or number points to the right thing. The search for a label's place
 checks that it's plainly nearest to its owner, or else has a line that ends there. The rest is only

@@ -78,6 +78,26 @@ spec fn is_printed(words: Str, kind: Kind, labels: [Label]) -> Bool {
   any label in labels { label.words == words and label.kind == kind }
 }
 
+// As this figure's name, the label lies across no other, and its line goes under no other's star.
+spec fn is_clear_for(figure: Int, label: Label, figures: FigureMap) -> Bool {
+  not figures.is_across_another(figure, label.area)
+    and if label.leader is some(line) { not figures.is_under_another(figure, line.from, line.to) }
+}
+
+spec fn are_clear_of_other_figures(
+  labels: [Label],
+  drawings: [chart.Drawing],
+  figures: FigureMap,
+) -> Bool {
+  every label in labels {
+    if label.kind == :figure {
+      any at, drawing in drawings {
+        drawing.name == label.words and is_clear_for(at, label, figures)
+      }
+    }
+  }
+}
+
 spec fn qualifies(dot: Dot) -> Bool { dot.name.size > 0 and dot.magnitude <= 2000 }
 
 // How many of the dots before this one qualify for a name. A chart has the brightest first.
@@ -92,6 +112,7 @@ spec fn rank_of(at: Int, dots: [Dot]) -> Int {
 // Last, the figures that found none look farther away, so that they take no other name's place.
 pub fn place(plotted: Chart, entries: [Entry] = []) -> List<Label> {
   claim are_apart(result)
+  claim are_clear_of_other_figures(result, plotted.drawings, FigureMap(plotted.drawings))
   claim every entry in entries { is_printed(number_of(entry), :target, result) }
   claim every at, dot in plotted.dots {
     if qualifies(dot) and rank_of(at, plotted.dots) < 20 and letters_in(dot.name) <= 20 {
@@ -155,6 +176,7 @@ pub fn unnamed(drawings: [chart.Drawing], placed: [Label]) -> List<Text> {
 // Returns all that a star's name or a number could be taken for, starting with the targets' marks,
 // and the stars' names in the order of their dots.
 fn star_names(dots: [Dot], entries: [Entry]) -> (List<Spot>, List<Request>) {
+  claim every name in result.1 { name.kind == :star }
   claim every at, dot in dots {
     if qualifies(dot) {
       result.1.get(rank_of(at, dots)) is some(name)
@@ -209,10 +231,21 @@ fn standoff(entry: Entry, entries: [Entry]) -> F64 {
   if heap <= 4 { 0.0 } else { min(0.6 * F64(heap), 25.0) }
 }
 
+// Any new label answers the request.
+spec fn adds_only(request: Request, before: [Label], after: [Label], figures: FigureMap) -> Bool {
+  every label in after {
+    (any earlier in before { identical(earlier, label) })
+      or (label.words == request.words
+        and label.kind == request.kind
+        and if request.figure is some(figure) { is_clear_for(figure, label, figures) })
+  }
+}
+
 // A large catalog has thousands of names that can't fit, so a search that's failed isn't repeated.
 fn Room.offer(edit self, request: Request, spots: [Spot], effort: Effort = :modest) {
   claim if are_apart(old @labels) { are_apart(@labels) }
   claim every label in old @labels { is_printed(label.words, label.kind, @labels) }
+  claim adds_only(request, old @labels, @labels, @figures)
 
   own = spots[request.owner.first..request.owner.end]
   origin = (request.kind, effort, own.map(spot => spot.point.square(1.0)))
@@ -236,6 +269,7 @@ fn Room.offer(edit self, request: Request, spots: [Spot], effort: Effort = :mode
 fn Room.insist(edit self, request: Request, spots: [Spot]) {
   claim if are_apart(old @labels) { are_apart(@labels) }
   claim every label in old @labels { is_printed(label.words, label.kind, @labels) }
+  claim adds_only(request, old @labels, @labels, @figures)
   claim is_printed(request.words, request.kind, @labels)
 
   var size = request.kind.size
@@ -276,6 +310,9 @@ fn Room.find(
   may_mislead: Bool = false,
 ) -> Label? {
   claim if result is some(label) { is_fit_for(label, request, spots, @labels) }
+  claim if result is some(label) and request.figure is some(figure) {
+    is_clear_for(figure, label, @figures)
+  }
 
   (width, height) = (lettering.width(request.words, size) + word_gap, lettering.height(size))
   anchor = request.owner.anchor
