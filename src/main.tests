@@ -793,6 +793,18 @@ test "the example lists give a warning only for a figure that has no name" with 
     ),
     ("{singapore} --targets targets", "161 stars and 25 figures. Left out: 0 never rising, 2"),
     ("{bristol} --targets messier", "141 stars and 23 figures. Left out: 21 never rising, 1"),
+    (
+      "--latitude 19.08 --longitude 72.88 --zone +5:30",
+      "162 stars and 25 figures. Left out: 0 never rising, 1",
+    ),
+    (
+      "--latitude 34.05 --longitude -118.24 --zone -8 --targets messier",
+      "148 stars and 24 figures. Left out: 13 never rising, 2",
+    ),
+    (
+      "--latitude 43.3 --longitude 5.37 --zone +1 --targets targets",
+      "142 stars and 23 figures. Left out: 18 never rising, 3",
+    ),
   )
   with_tool(() => {
     scenarios.write_file("stars", example_stars)
