@@ -417,38 +417,16 @@ test "from Singapore or Manila, Dubhe's name isn't across the pole from it" {
     .all(end => distance_to_segment(plane.center, text.middle(), end) > 3.2)
 }
 
-// Returns Vega, with a mark on it so that its name needs a line, in a ring of stars with a gap.
-fn walled_vega(magnitude: sky.Magnitude, is_figure: Bool, gap: Int, toward: Int) -> Printout {
-  vega = star("Vega", 100.0, 20.0, 0)
-  wall = List.filled_by(60 - gap / 6, at => Star {
+// A ring of stars, one every 6 degrees of bearing, with a gap that's centered on the bearing
+// `toward`. All are in degrees.
+data Wall { radius: F64, magnitude: sky.Magnitude = 3000, gap: Int = 0, toward: Int = 0 }
+
+// Returns the star in the middle, and then the wall's stars.
+fn walled(middle: Star, wall: Wall) -> List<Star> {
+  [middle] + List.filled_by(60 - wall.gap / 6, at => Star {
     name: "",
-    position: sphere.travel(vega.position, F64(toward + gap / 2 + 6 * at), 3.6),
-    magnitude,
-  })
-
-  figure = Figure { name: "Wall", strokes: List.filled_by(wall.size, at => [at + 1]) }
-  heavens = Sky { stars: [vega] + wall, figures: if is_figure { [figure] } else { [] } }
-  checked(heavens, 51.45, 99, [target(3, 100.0, 20.0)])
-}
-
-test "a name's line finds the gap among stars of magnitude 4, or a figure's fainter ones" {
-  (magnitude, is_figure) = each((4000, false), (6000, true))
-  printed = walled_vega(magnitude, is_figure, 48, 45 * each(0..8))
-  expect printed.layer("star-names").size == 1
-}
-
-test "a promised name is printed at full size even if every line would go under a star" {
-  [name] = walled_vega(4000, false, 0, 0).layer("star-names") else panic("it's promised")
-  expect name.outlines is [:writing(_, _, size)] and size == 1.9
-}
-
-// Returns a lone star, in a ring of others that's too tight for a name and has a gap.
-fn walled_core(magnitude: sky.Magnitude, gap: Int = 0, toward: Int = 0) -> List<Star> {
-  core = star("", 100.0, 20.0, 3000)
-  [core] + List.filled_by(60 - gap / 6, at => Star {
-    name: "",
-    position: sphere.travel(core.position, F64(toward + gap / 2 + 6 * at), 3.0),
-    magnitude,
+    position: sphere.travel(middle.position, F64(wall.toward + wall.gap / 2 + 6 * at), wall.radius),
+    magnitude: wall.magnitude,
   })
 }
 
@@ -457,26 +435,64 @@ fn dotted(name: Str, first: Int, end: Int) -> Figure {
   Figure { name, strokes: List.filled_by(end - first, at => [first + at]) }
 }
 
+// Vega has a mark on it, so that its name needs a line.
+fn walled_vega(wall: Wall, is_figure: Bool = false) -> Printout {
+  stars = walled(star("Vega", 100.0, 20.0, 0), wall)
+  heavens = Sky { stars, figures: if is_figure { [dotted("Wall", 1, stars.size)] } else { [] } }
+  checked(heavens, 51.45, 99, [target(3, 100.0, 20.0)])
+}
+
+test "a name's line finds the gap among stars of magnitude 4, or a figure's fainter ones" {
+  (magnitude, is_figure) = each((4000, false), (6000, true))
+  printed =
+    walled_vega(Wall { radius: 3.6, magnitude, gap: 48, toward: 45 * each(0..8) }, is_figure)
+  expect printed.layer("star-names").size == 1
+}
+
+test "a promised name is printed at full size even if every line would go under a star" {
+  [name] = walled_vega(Wall { radius: 3.6, magnitude: 4000 }).layer("star-names")
+    else panic("it's promised")
+  expect name.outlines is [:writing(_, _, size)] and size == 1.9
+}
+
+// The middle of a wall that's too tight for a figure's name to fit inside.
+const core = star("", 100.0, 20.0, 3000)
+
 fn named_figures(stars: List<Star>, figures: List<Figure>) -> List<Text> {
   checked(Sky { stars, figures }, 51.45).layer("figure-names").map(text => text.words).sorted()
 }
 
 test "a figure's line finds the gap among another figure's stars, however faint" {
-  stars = walled_core(each(3000, 7000), 60, 45 * each(0..8))
+  stars = walled(core, Wall {
+    radius: 3.0,
+    magnitude: each(3000, 7000),
+    gap: 60,
+    toward: 45 * each(0..8),
+  })
+
   expect named_figures(stars, [dotted("Heart", 0, 1), dotted("Wall", 1, stars.size)])
     == ["Heart", "Wall"]
 }
 
+// This wall is far enough from the core to leave Castle a part of its own. Its line has to end
+// there, and so go through the wall.
+test "a figure's line may go under the stars that it shares" {
+  stars = walled(core, Wall { radius: 6.0 })
+  expect named_figures(stars, [dotted("Wall", 1, 61), dotted("Castle", 0, 61)])
+    == ["Castle", "Wall"]
+}
+
 // Heart's search fails first, from the same place and with a shorter name.
-test "a figure's line may go under the stars that it shares, though they wall in its neighbor" {
-  stars = walled_core(3000)
+test "a figure is named even if a smaller one with the same middle found no room" {
+  stars = walled(core, Wall { radius: 3.0 })
   figures = [dotted("Heart", 0, 1), dotted("Wall", 1, 61), dotted("The Whole", 0, 61)]
   expect named_figures(stars, figures) == ["The Whole", "Wall"]
 }
 
 // Kite's middle is inside the wall, and its tail is outside. With a twin, no part is its alone.
 test "a figure's line goes to the one part that it can reach" {
-  stars = walled_core(3000) + [star("", 100.0, 21.0, 5000), star("", 100.0, 25.5, 5000)]
+  stars =
+    walled(core, Wall { radius: 3.0 }) + [star("", 100.0, 21.0, 5000), star("", 100.0, 25.5, 5000)]
   kite = Figure { name: "Kite", strokes: [[0], [61], [62]] }
   twins: List<Figure> = each([], [Figure { ..kite, name: "Twin" }])
   expect named_figures(stars, [kite, dotted("Wall", 1, 61)] + twins).has("Kite")
