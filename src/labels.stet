@@ -53,9 +53,17 @@ const leader_cost = 3.0
 // A label would sooner go far than have its leader go under the dot next to its owner.
 const screened_cost = Effort.modest.budget
 
-// `standoff` is how far from the owner the label would best be. If the owner is a figure, `figure`
-// is its index among the chart's drawings.
-data Request { words: Text, kind: Kind, owner: Owner, standoff: F64 = 0.0, figure: Int? = none }
+// What a label is for. A figure is known by its index among the chart's drawings.
+type Subject = figure(Int) | star | target
+
+table Subject.kind(self) -> Kind {
+  :figure(_) => :figure
+  :star      => :star
+  :target    => :target
+}
+
+// `standoff` is how far from the owner the label would best be.
+data Request { words: Text, subject: Subject, owner: Owner, standoff: F64 = 0.0 }
 
 // `landmarks` are the dots that a star's line would seem to end at, if it went under one.
 // `too_wide` has the narrowest name that found no room, by the square millimeters that its owner is
@@ -120,27 +128,13 @@ pub fn place(plotted: Chart, entries: [Entry] = []) -> List<Label> {
     }
   }
 
-  (spots, names) = star_names(plotted.dots, entries)
+  spots = spots_of(entries, plotted.dots)
+  (promised_names, other_names) = star_names(plotted.dots, spots, entries.size)
+  promised = promised_names + target_numbers(entries, spots).sorted_by(number => number.standoff)
   (figure_spots, figure_owners) = owners.of_figures(plotted.drawings)
-  figures = List.filled_by(plotted.drawings.size, at => Request {
-    words: plotted.drawings[at].name,
-    kind: :figure,
-    owner: figure_owners[at],
-    figure: at,
-  })
-
-  numbers = List.filled_by(entries.size, at => Request {
-    words: number_of(entries[at]),
-    kind: :target,
-    owner: owners.single(spots, at),
-    standoff: standoff(entries[at], entries),
-  })
-
-  promised = names.first_items(names_promised)
-      .filter(name => letters_in(name.words) <= most_letters)
-    + numbers.sorted_by(number => number.standoff)
+  figures = figure_names(plotted.drawings, figure_owners)
   landmarks = plotted.dots
-    .filter(dot => dot.magnitude <= faintest_avoided or dot.is_in_figure)
+    .filter(dot => is_bright(dot) or dot.is_in_figure)
     .map(dot => Spot { point: dot.point, radius: dot.radius() })
   var room = Room {
     ink: ink_of(plotted.dots, figure_spots, promised),
@@ -150,9 +144,7 @@ pub fn place(plotted: Chart, entries: [Entry] = []) -> List<Label> {
 
   for request in promised { room.insist(request, spots) }
   for figure in figures { room.offer(figure, figure_spots) }
-  for rank, name in names {
-    if rank >= names_promised or letters_in(name.words) > most_letters { room.offer(name, spots) }
-  }
+  for name in other_names { room.offer(name, spots) }
 
   left_off = Set.of(unnamed(plotted.drawings, room.labels))
   for figure in figures {
@@ -173,41 +165,72 @@ pub fn unnamed(drawings: [chart.Drawing], placed: [Label]) -> List<Text> {
     .filter(name => not placed.any(label => label.kind == :figure and label.words == name))
 }
 
-// Returns all that a star's name or a number could be taken for, starting with the targets' marks,
-// and the stars' names in the order of their dots.
-fn star_names(dots: [Dot], entries: [Entry]) -> (List<Spot>, List<Request>) {
-  claim every name in result.1 { name.kind == :star }
-  claim every at, dot in dots {
-    if qualifies(dot) {
-      result.1.get(rank_of(at, dots)) is some(name)
-        and name.words == dot.name
-        and name.kind == :star
+fn is_bright(dot: Dot) -> Bool { dot.magnitude <= faintest_avoided }
+
+// Returns all that a star's name or a number could be taken for: the targets' marks, and then the
+// bright dots.
+fn spots_of(entries: [Entry], dots: [Dot]) -> List<Spot> {
+  var spots = entries.map(entry => Spot { point: entry.point, radius: marks.radius })
+  for dot in dots {
+    if is_bright(dot) {
+      spots.push(Spot { point: dot.point, radius: dot.radius(), is_solid: true })
     }
   }
 
-  var spots = entries.map(entry => Spot { point: entry.point, radius: marks.radius })
-  var names = List<Request>()
-  for done, dot in dots {
-    invariant names.size == rank_of(done, dots)
+  spots
+}
 
-    if dot.magnitude > faintest_avoided { continue }
-    spots.push(Spot { point: dot.point, radius: dot.radius(), is_solid: true })
-    if dot.name.is_empty() or dot.magnitude > faintest_named { continue }
-    names.push(Request {
-      words: dot.name,
-      kind: :star,
-      owner: owners.single(spots, spots.size - 1),
-    })
+// Returns the names that are promised, and the others. The bright dots' spots start at `first`.
+fn star_names(dots: [Dot], spots: [Spot], first: Int) -> (List<Request>, List<Request>) {
+  claim every name in result.0 { name.subject == :star }
+  claim every name in result.1 { name.subject == :star }
+  claim every at, dot in dots {
+    if qualifies(dot) and rank_of(at, dots) < 20 and letters_in(dot.name) <= 20 {
+      any name in result.0 { name.words == dot.name }
+    }
   }
 
-  (spots, names)
+  var promised = List<Request>(), others = List<Request>(), spot = first
+  for done, dot in dots {
+    invariant promised.size + others.size == rank_of(done, dots)
+
+    if not dot.name.is_empty() and dot.magnitude <= faintest_named {
+      name = Request { words: dot.name, subject: :star, owner: owners.single(spots, spot) }
+      rank = promised.size + others.size
+      if is_promised(dot.name, rank) { promised.push(name) } else { others.push(name) }
+    }
+
+    if is_bright(dot) { spot += 1 }
+  }
+
+  (promised, others)
+}
+
+// `rank` is how many brighter stars have names.
+fn is_promised(name: Str, rank: Int) -> Bool {
+  rank < names_promised and letters_in(name) <= most_letters
+}
+
+fn target_numbers(entries: [Entry], spots: [Spot]) -> List<Request> {
+  List.filled_by(entries.size, at => Request {
+    words: number_of(entries[at]),
+    subject: :target,
+    owner: owners.single(spots, at),
+    standoff: standoff(entries[at], entries),
+  })
+}
+
+fn figure_names(drawings: [chart.Drawing], figures: [Owner]) -> List<Request> {
+  List.filled_by(drawings.size, at => {
+    Request { words: drawings[at].name, subject: :figure(at), owner: figures[at] }
+  })
 }
 
 fn ink_of(dots: [Dot], figure_spots: [Spot], promised: [Request]) -> InkMap {
   var map = InkMap()
   for spot in figure_spots { map.add_dot(spot.point, 0.3, :faint) }
   for dot in dots {
-    shade: Ink = if dot.magnitude <= faintest_avoided { :bright } else { :faint }
+    shade: Ink = if is_bright(dot) { :bright } else { :faint }
     map.add_dot(dot.point, dot.radius(), shade)
   }
 
@@ -236,8 +259,8 @@ spec fn adds_only(request: Request, before: [Label], after: [Label], figures: Fi
   every label in after {
     (any earlier in before { identical(earlier, label) })
       or (label.words == request.words
-        and label.kind == request.kind
-        and if request.figure is some(figure) { is_clear_for(figure, label, figures) })
+        and label.kind == request.subject.kind()
+        and if request.subject is :figure(figure) { is_clear_for(figure, label, figures) })
   }
 }
 
@@ -248,14 +271,14 @@ fn Room.offer(edit self, request: Request, spots: [Spot], effort: Effort = :mode
   claim adds_only(request, old @labels, @labels, @figures)
 
   own = spots[request.owner.first..request.owner.end]
-  origin = (request.kind, effort, own.map(spot => spot.point.square(1.0)))
-  width = lettering.width(request.words, request.kind.size)
+  origin = (request.subject.kind(), effort, own.map(spot => spot.point.square(1.0)))
+  width = lettering.width(request.words, request.subject.kind().size)
   if @too_wide.get(origin) is some(failed) and width >= failed { return }
 
   // A star's name whose best place nearby would mislead may go as far as it needs to.
-  var found = @find(request, request.kind.size, spots, effort, may_mislead: true)
+  var found = @find(request, request.subject.kind().size, spots, effort, may_mislead: true)
   if found?.leader is some(line) and @misleads(request, line) {
-    found = @find(request, request.kind.size, spots, :far)
+    found = @find(request, request.subject.kind().size, spots, :far)
   }
 
   match found {
@@ -270,9 +293,9 @@ fn Room.insist(edit self, request: Request, spots: [Spot]) {
   claim if are_apart(old @labels) { are_apart(@labels) }
   claim every label in old @labels { is_printed(label.words, label.kind, @labels) }
   claim adds_only(request, old @labels, @labels, @figures)
-  claim is_printed(request.words, request.kind, @labels)
+  claim is_printed(request.words, request.subject.kind(), @labels)
 
-  var size = request.kind.size
+  var size = request.subject.kind().size
   loop {
     found = @find(request, size, spots, :utmost)
       else @find(request, size, spots, :utmost, may_mislead: true)
@@ -290,7 +313,7 @@ fn Room.add(edit self, take label: Label) {
 // The label is clear of the others, and either has a line to its owner or is plainly that owner's.
 spec fn is_fit_for(label: Label, request: Request, spots: [Spot], others: [Label]) -> Bool {
   label.words == request.words
-    and label.kind == request.kind
+    and label.kind == request.subject.kind()
     and (every other in others { not other.area.overlaps(label.area) })
     and match label.leader {
       some(line) => identical(line.to, request.owner.anchor.point)
@@ -310,7 +333,7 @@ fn Room.find(
   may_mislead: Bool = false,
 ) -> Label? {
   claim if result is some(label) { is_fit_for(label, request, spots, @labels) }
-  claim if result is some(label) and request.figure is some(figure) {
+  claim if result is some(label) and request.subject is :figure(figure) {
     is_clear_for(figure, label, @figures)
   }
 
@@ -336,7 +359,7 @@ fn Room.find(
 
     area = footprint.at(middle, width, height) else continue
     if area.is_within(anchor.radius + 0.1, anchor.point) { continue }
-    if request.figure is some(figure) and @figures.is_across_another(figure, area) { continue }
+    if request.subject is :figure(figure) and @figures.is_across_another(figure, area) { continue }
     var cost = travel + (@ink.cost_of_covering(area, allowance) else continue)
     var leader: Leader? = none
     if not request.owner.is_plain(area, spots) {
@@ -348,7 +371,7 @@ fn Room.find(
     }
 
     if cost < lowest and not @labels.any(other => other.is_in_the_way(area)) {
-      best = Label { words: request.words, kind: request.kind, size, area, leader }
+      best = Label { words: request.words, kind: request.subject.kind(), size, area, leader }
       lowest = cost
     }
   }
@@ -365,12 +388,12 @@ fn Label.is_in_the_way(self, area: Footprint) -> Bool {
 // Returns a leader to the owner's anchor, and its cost. If that way is blocked, a far search takes
 // the nearest of a figure's other ends that it can reach.
 fn Room.join(self, request: Request, area: Footprint, effort: Effort) -> (Leader, F64)? {
-  spares_writing = effort == :far or request.kind == :figure
-  direct = @leader_to(request.owner.anchor, area, spares_writing, request.figure)
+  spares_writing = effort == :far or request.subject is :figure(_)
+  direct = @leader_to(request.owner.anchor, area, spares_writing, request.subject)
   if direct is not none or effort != :far { return direct }
 
   for point in request.owner.ends.sorted_by(end => end.distance_to(area.middle)) {
-    joined = @leader_to(Spot { point }, area, spares_writing, request.figure)
+    joined = @leader_to(Spot { point }, area, spares_writing, request.subject)
     if joined is not none { return joined }
   }
 
@@ -384,14 +407,14 @@ fn Room.leader_to(
   anchor: Spot,
   area: Footprint,
   spares_writing: Bool,
-  figure: Int?,
+  subject: Subject,
 ) -> (Leader, F64)? {
   from = area.exit_toward(anchor.point)
   if from.is_within(anchor.radius + shortest_leader, anchor.point)
       or not area.core().is_within(0.01, from)
       or owners.passes_under_hub(from, anchor.point)
       or (spares_writing and @labels.any(other => other.area.is_crossed(from, anchor.point)))
-      or (figure is some(own) and @figures.is_under_another(own, from, anchor.point)) {
+      or (subject is :figure(own) and @figures.is_under_another(own, from, anchor.point)) {
     return none
   }
 
@@ -401,7 +424,7 @@ fn Room.leader_to(
 
 // Whether a reader who follows the line from a star's name would come to another star first.
 fn Room.misleads(self, request: Request, line: Leader) -> Bool {
-  request.kind == :star and request.owner.is_behind(@landmarks, line.from)
+  request.subject == :star and request.owner.is_behind(@landmarks, line.from)
 }
 
 // Each place that a label may have, nearest first, as its distance and offset from the owner.
