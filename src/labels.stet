@@ -116,8 +116,8 @@ pub fn place(plotted: Chart, entries: [Entry] = []) -> List<Label> {
   }
 
   for request in promised { room.insist(request, spots) }
-  for figure in figures { room.offer(figure, figure_spots) }
-  for name in other_names { room.offer(name, spots) }
+  for figure in figures { room.offer(figure, figure_spots, :nearby) }
+  for name in other_names { room.offer(name, spots, :nearby) }
 
   left_off = Set.of(unnamed(plotted.drawings, room.labels))
   for figure in figures {

@@ -4,6 +4,30 @@ part of labels
 pub type Leader { pub readonly from: Point, pub readonly to: Point }
   claim not owners.passes_under_hub(@from, @to)
 
+// Every leader is long enough to see, starts at the letters, and doesn't pass under the hub. One
+// from a figure's name also goes under no other figure's star. These are the rules that vary.
+data Rules {
+  avoids_writing: Bool = false,    // It crosses no other label.
+  avoids_landmarks: Bool = false,  // It goes under no dot that it would seem to end at.
+  tries_other_ends: Bool = false,  // If the way to the anchor is blocked, it goes to another part.
+}
+
+// A long line for writing that could be left off isn't worth spoiling other writing for. A star's
+// search nearby ignores landmarks, since `offer` goes farther only if its best place passes one.
+table rules_for(subject: Subject, search: Search) -> Rules {
+  :figure(_) | :far                    => Rules { avoids_writing: true, tries_other_ends: true }
+  :figure(_) | _                       => Rules { avoids_writing: true }
+  :star      | :far                    => Rules { avoids_writing: true, avoids_landmarks: true }
+  :star      | :anywhere               => Rules { avoids_landmarks: true }
+  :star      | :nearby or :last_resort => Rules {}
+  :target    | _                       => Rules {}
+}
+
+// A figure's leader crosses no writing, so later writing has to keep off it too.
+fn Label.keeps_off_its_leader(self, later: Footprint) -> Bool {
+  @kind == :figure and @leader is some(line) and later.is_crossed(line.from, line.to)
+}
+
 // In millimeters. A shorter leader couldn't be seen.
 const shortest_leader = 1.0
 
@@ -11,46 +35,57 @@ const shortest_leader = 1.0
 const leader_cost = 3.0
 
 // A label would sooner go far than have its leader go under the dot next to its owner.
-const screened_cost = Effort.modest.budget
+const screened_cost = Search.nearby.budget
 
-// Returns a leader to the owner's anchor, and its cost. If that way is blocked, a far search takes
-// the nearest of a figure's other ends that it can reach.
-fn Room.join(self, request: Request, area: Footprint, effort: Effort) -> (Leader, F64)? {
-  spares_writing = effort == :far or request.subject is :figure(_)
-  direct = @leader_to(request.owner.anchor, area, spares_writing, request.subject)
-  if direct is not none or effort != :far { return direct }
+// Returns the leader that words in this area need, if any, and their place's cost with it. That was
+// `spent` without it. Returns none if they can't have one, and may give up at a cost of `limit`.
+fn Room.join(
+  self,
+  area: Footprint,
+  request: Request,
+  spots: [Spot],
+  search: Search,
+  spent: F64,
+  limit: F64,
+) -> (Leader?, F64)? {
+  if request.owner.is_plain(area, spots) { return (none, spent) }
+  if spent + leader_cost >= limit { return none }
+
+  rules = rules_for(request.subject, search)
+  line = try @first_open_leader(area, request, rules)
+  rim = line.to.toward(line.from, request.owner.anchor.radius + 0.4)
+  cost = spent + (leader_cost + @ink.cost_of_crossing(line.from, rim))
+
+  // The cost comes first, since the rest looks at every bright dot on the disc.
+  if cost >= limit { return none }
+  if rules.avoids_landmarks and @passes_landmark(line, request.owner) { return none }
+  (line, if request.owner.is_screened(line.from, spots) { cost + screened_cost } else { cost })
+}
+
+// Tries the owner's anchor, and then any other ends, nearest first. It's inline for speed.
+inline fn Room.first_open_leader(self, area: Footprint, request: Request, rules: Rules) -> Leader? {
+  direct = @leader_to(request.owner.anchor, area, request.subject, rules)
+  if direct is not none or not rules.tries_other_ends { return direct }
 
   for point in request.owner.ends.sorted_by(end => end.distance_to(area.middle)) {
-    joined = @leader_to(Spot { point }, area, spares_writing, request.subject)
-    if joined is not none { return joined }
+    if @leader_to(Spot { point }, area, request.subject, rules) is some(line) { return line }
   }
 
   none
 }
 
-// Returns a leader and its cost, or none if a reader couldn't see that it joins the two. It runs to
-// the owner's very center, which tells apart dots or marks that overlap.
-fn Room.leader_to(
-  self,
-  anchor: Spot,
-  area: Footprint,
-  spares_writing: Bool,
-  subject: Subject,
-) -> (Leader, F64)? {
-  from = area.exit_toward(anchor.point)
-  if from.is_within(anchor.radius + shortest_leader, anchor.point)
-      or not area.core().is_within(0.01, from)
-      or owners.passes_under_hub(from, anchor.point)
-      or (spares_writing and @labels.any(other => other.area.is_crossed(from, anchor.point)))
-      or (subject is :figure(own) and @figures.is_under_another(own, from, anchor.point)) {
-    return none
-  }
-
-  rim = anchor.point.toward(from, anchor.radius + 0.4)
-  (Leader { from, to: anchor.point }, leader_cost + @ink.cost_of_crossing(from, rim))
+// A leader runs to its end's very center, which tells apart dots or marks that overlap.
+fn Room.leader_to(self, end: Spot, area: Footprint, subject: Subject, rules: Rules) -> Leader? {
+  (from, to) = (area.exit_toward(end.point), end.point)
+  is_too_short = from.is_within(end.radius + shortest_leader, to)
+  if is_too_short or not area.core().is_within(0.01, from) { return none }
+  if owners.passes_under_hub(from, to) { return none }
+  if rules.avoids_writing and @labels.any(other => other.area.is_crossed(from, to)) { return none }
+  if subject is :figure(own) and @figures.is_under_another(own, from, to) { return none }
+  Leader { from, to }
 }
 
 // Whether a reader who follows the line from a star's name would come to another star first.
-fn Room.misleads(self, request: Request, line: Leader) -> Bool {
-  request.subject == :star and request.owner.is_behind(@landmarks, line.from)
+fn Room.passes_landmark(self, line: Leader, star: Owner) -> Bool {
+  star.is_behind(@landmarks, line.from)
 }

@@ -1,12 +1,19 @@
 // Finds the best place for one label, among those that are already on the disc.
 part of labels
 
-// How far a label may go from its owner, in millimeters, the most that its place may cost, and the
-// most of that which may be for what it lies on.
-table Effort | reach: F64       | budget: F64          | covering: F64 {
-  modest     | 18.0             | 25.0                 | 25.0
-  far        | 2.0 * sky_radius | Ink.writing.covering | 25.0
-  utmost     | 2.0 * sky_radius | Ink.writing.covering | Ink.writing.covering
+// How hard a search tries. `reach` is how far a label may go from its owner, in millimeters.
+// `budget` is the most that its place may cost, and `covering` is the most of that which may be for
+// what it lies on. ink.stet has those costs: 25 allows faint clutter, but no leader or bright dot.
+//
+// - `nearby` is the first try for writing that may be left off, which isn't worth a long line.
+// - `far` is the second try for such writing. It may go anywhere, but still hides nothing.
+// - `anywhere` is for writing that's promised, which lies on anything but writing if it has to.
+// - `last_resort` is for a promised name that found no place. It differs only in `rules_for`.
+table Search  | reach: F64       | budget: F64          | covering: F64 {
+  nearby      | 18.0             | 25.0                 | 25.0
+  far         | 2.0 * sky_radius | Ink.writing.covering | 25.0
+  anywhere    | 2.0 * sky_radius | Ink.writing.covering | Ink.writing.covering
+  last_resort | 2.0 * sky_radius | Ink.writing.covering | Ink.writing.covering
 }
 
 // In millimeters. Pieces of writing any closer would merge.
@@ -20,7 +27,7 @@ type Room {
   figures: FigureMap,
   landmarks: List<Spot>,
   labels: List<Label> = [],
-  too_wide: Map<(Kind, Effort, List<(Int, Int)>), F64> = Map(),
+  too_wide: Map<(Kind, Search, List<(Int, Int)>), F64> = Map(),
 }
 
 // Any new label answers the request.
@@ -34,20 +41,21 @@ spec fn adds_only(request: Request, before: [Label], after: [Label], figures: Fi
 }
 
 // A large catalog has thousands of names that can't fit, so a search that's failed isn't repeated.
-fn Room.offer(edit self, request: Request, spots: [Spot], effort: Effort = :modest) {
+fn Room.offer(edit self, request: Request, spots: [Spot], search: Search) {
   claim if are_apart(old @labels) { are_apart(@labels) }
   claim every label in old @labels { is_printed(label.words, label.kind, @labels) }
   claim adds_only(request, old @labels, @labels, @figures)
 
+  kind = request.subject.kind()
   own = spots[request.owner.first..request.owner.end]
-  origin = (request.subject.kind(), effort, own.map(spot => spot.point.square(1.0)))
-  width = lettering.width(request.words, request.subject.kind().size)
+  origin = (kind, search, own.map(spot => spot.point.square(1.0)))
+  width = lettering.width(request.words, kind.size)
   if @too_wide.get(origin) is some(failed) and width >= failed { return }
 
   // A star's name whose best place nearby would mislead may go as far as it needs to.
-  var found = @find(request, request.subject.kind().size, spots, effort, may_mislead: true)
-  if found?.leader is some(line) and @misleads(request, line) {
-    found = @find(request, request.subject.kind().size, spots, :far)
+  var found = @find(request, kind.size, spots, search)
+  if kind == :star and found?.leader is some(line) and @passes_landmark(line, request.owner) {
+    found = @find(request, kind.size, spots, :far)
   }
 
   match found {
@@ -66,8 +74,7 @@ fn Room.insist(edit self, request: Request, spots: [Spot]) {
 
   var size = request.subject.kind().size
   loop {
-    found = @find(request, size, spots, :utmost)
-      else @find(request, size, spots, :utmost, may_mislead: true)
+    found = @find(request, size, spots, :anywhere) else @find(request, size, spots, :last_resort)
     if found is some(label) { return @add(label) }
     size *= 0.8
   }
@@ -93,14 +100,7 @@ spec fn is_fit_for(label: Label, request: Request, spots: [Spot], others: [Label
 
 // Tries ever wider rings around the owner, and returns the place that costs least. Each ring starts
 // on the side away from the pole, so of equal places, the one below the owner wins.
-fn Room.find(
-  self,
-  request: Request,
-  size: F64,
-  spots: [Spot],
-  effort: Effort,
-  may_mislead: Bool = false,
-) -> Label? {
+fn Room.find(self, request: Request, size: F64, spots: [Spot], search: Search) -> Label? {
   claim if result is some(label) { is_fit_for(label, request, spots, @labels) }
   claim if result is some(label) and request.subject is :figure(figure) {
     is_clear_for(figure, label, @figures)
@@ -111,35 +111,19 @@ fn Room.find(
   outward = anchor.point.turn().to_radians()
   (sine, cosine) = (outward.sin(), outward.cos())
 
-  var best: Label? = none, lowest = effort.budget
+  var best: Label? = none, lowest = search.budget
   for (distance, offset) in rings {
-    if distance > effort.reach or distance - request.standoff >= lowest { break }
+    if distance > search.reach or distance - request.standoff >= lowest { break }
     travel = (distance - request.standoff).abs()
     middle = Point {
       x: anchor.point.x + offset.x * cosine - offset.y * sine,
       y: anchor.point.y + offset.x * sine + offset.y * cosine,
     }
 
-    // On a full disc, this is the quick way out.
-    allowance = min(effort.covering, lowest - travel)
-    if not middle.is_within(sky_radius, plane.center) or @ink.at(middle).covering >= allowance {
-      continue
-    }
-
-    area = footprint.at(middle, width, height) else continue
-    if area.is_within(anchor.radius + 0.1, anchor.point) { continue }
-    if request.subject is :figure(figure) and @figures.is_across_another(figure, area) { continue }
-    var cost = travel + (@ink.cost_of_covering(area, allowance) else continue)
-    var leader: Leader? = none
-    if not request.owner.is_plain(area, spots) {
-      (line, line_cost) = @join(request, area, effort) else continue
-      leader = line
-      cost += line_cost
-      if cost >= lowest or (not may_mislead and @misleads(request, line)) { continue }
-      if request.owner.is_screened(line.from, spots) { cost += screened_cost }
-    }
-
-    if cost < lowest and not @labels.any(other => other.is_in_the_way(area)) {
+    allowance = min(search.covering, lowest - travel)
+    (area, covering) = @space_at(middle, width, height, request, allowance) else continue
+    (leader, cost) = @join(area, request, spots, search, travel + covering, lowest) else continue
+    if cost < lowest and @is_free(area) {
       best = Label { words: request.words, kind: request.subject.kind(), size, area, leader }
       lowest = cost
     }
@@ -148,10 +132,32 @@ fn Room.find(
   best
 }
 
-// Nothing may lie on other writing, or on a figure's leader. The ink map is too coarse to be sure.
-fn Label.is_in_the_way(self, area: Footprint) -> Bool {
-  @area.overlaps(area)
-    or (@kind == :figure and @leader is some(line) and area.is_crossed(line.from, line.to))
+// Returns the area that the words would take up here, and the cost of what they'd cover. Returns
+// none if they may not lie here, or if that would cost the allowance or more. It's inline for
+// speed, since it runs for every place on every ring.
+inline fn Room.space_at(
+  self,
+  middle: Point,
+  width: F64,
+  height: F64,
+  request: Request,
+  allowance: F64,
+) -> (Footprint, F64)? {
+  // On a full disc, this is the quick way out.
+  if not middle.is_within(sky_radius, plane.center) or @ink.at(middle).covering >= allowance {
+    return none
+  }
+
+  (area, anchor) = (try footprint.at(middle, width, height), request.owner.anchor)
+  if area.is_within(anchor.radius + 0.1, anchor.point) { return none }
+  if request.subject is :figure(own) and @figures.is_across_another(own, area) { return none }
+  (area, try @ink.cost_of_covering(area, allowance))
+}
+
+// Nothing may lie on other writing, or on a leader that's kept clear. The ink map is too coarse to
+// be sure. This looks at every label, so only a place that would be the best so far gets it.
+fn Room.is_free(self, area: Footprint) -> Bool {
+  not @labels.any(other => other.area.overlaps(area) or other.keeps_off_its_leader(area))
 }
 
 // Each place that a label may have, nearest first, as its distance and offset from the owner.
@@ -159,7 +165,7 @@ const rings: List<(F64, Point)> = make_rings()
 
 fn make_rings() -> List<(F64, Point)> {
   var places = List<(F64, Point)>(), distance = 1.4
-  while distance <= Effort.utmost.reach {
+  while distance <= Search.anywhere.reach {
     count = 4 * max((1.3 * distance).round().to_int() else panic("it's small"), 6)
     for at in 0..count {
       angle = (360.0 * F64(at) / F64(count)).to_radians()
