@@ -30,7 +30,7 @@ pub fn FigureMap.new(drawings: [Drawing]) -> FigureMap {
   for figure, drawing in drawings {
     map.members.push(Set.of(drawing.stars.map(dot => dot.star)))
     for dot in drawing.stars {
-      map.dots[dot.star] = Spot { point: dot.point, radius: dot.radius() }
+      map.dots[dot.star] = owners.spot_of(dot)
       map.add(Piece { figure, from: dot.point, to: dot.point, margin: dot.radius() + gap })
     }
 
@@ -74,7 +74,9 @@ fn FigureMap.has_another_in(self, column: Int, row: Int, figure: Int, name: Foot
 // Whether the line from this figure's name would go under a star of another. A star that they share
 // doesn't count, and nor does a dot that the line ends on.
 pub fn FigureMap.is_under_another(self, figure: Int, from: Point, to: Point) -> Bool {
-  @dots.any((star, dot) => dot.is_passed(from, to) and not @members[figure].has(star))
+  @dots.any(
+    (star, dot) => owners.figure_line_passes_under(from, to, dot) and not @members[figure].has(star)
+  )
 }
 
 // Returns a column for an x, or a row for a y. The outermost ones go on beyond the sky.

@@ -106,9 +106,8 @@ pub fn place(plotted: Chart, entries: [Entry] = []) -> List<Label> {
   promised = promised_names + target_numbers(entries, spots).sorted_by(number => number.standoff)
   (figure_spots, figure_owners) = owners.of_figures(plotted.drawings)
   figures = figure_names(plotted.drawings, figure_owners)
-  landmarks = plotted.dots
-    .filter(dot => is_bright(dot) or dot.is_in_figure)
-    .map(dot => Spot { point: dot.point, radius: dot.radius() })
+  landmarks =
+    plotted.dots.filter(dot => is_bright(dot) or dot.is_in_figure).map(dot => owners.spot_of(dot))
   var room = Room {
     ink: ink_of(plotted.dots, figure_spots, promised),
     figures: FigureMap(plotted.drawings),
@@ -145,9 +144,7 @@ fn is_bright(dot: Dot) -> Bool { dot.magnitude <= faintest_avoided }
 fn spots_of(entries: [Entry], dots: [Dot]) -> List<Spot> {
   var spots = entries.map(entry => Spot { point: entry.point, radius: marks.radius })
   for dot in dots {
-    if is_bright(dot) {
-      spots.push(Spot { point: dot.point, radius: dot.radius(), is_solid: true })
-    }
+    if is_bright(dot) { spots.push(owners.spot_of(dot)) }
   }
 
   spots

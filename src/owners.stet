@@ -1,11 +1,12 @@
 // Decides whether a reader can tell what a piece of writing belongs to, by its place or its line.
 
-import ./chart { Drawing }
+import ./chart { Dot, Drawing }
 import ./footprint { Footprint }
 import ./plane { Point }
 import ./window { hub_radius }
 
-// A dot, a mark, or a point of a figure.
+// A dot, a mark, or a point of a figure. Only a star's dot is solid: it's filled in, and printed
+// over the lines, so it hides any that go under it. A mark is just an outline.
 pub data Spot { point: Point, radius: F64 = 0.0, is_solid: Bool = false }
 
 // Of all the spots that a kind of writing could be taken for, those from `first` up to `end` are
@@ -23,6 +24,10 @@ const widest_gap = 3.0
 
 // A line keeps its middle this far from what it mustn't go under, so that a gap shows.
 const clearance = 0.1
+
+pub fn spot_of(dot: Dot) -> Spot {
+  Spot { point: dot.point, radius: dot.radius(), is_solid: true }
+}
 
 pub fn single(spots: [Spot], at: Int) -> Owner {
   Owner { first: at, end: at + 1, anchor: spots[at] }
@@ -99,40 +104,47 @@ pub fn Owner.is_plain(self, writing: Footprint, spots: [Spot]) -> Bool {
   true
 }
 
-// Whether a line from this point would go under a dot just before it reaches the owner, and so seem
-// to end at that dot.
-pub fn Owner.is_screened(self, from: Point, spots: [Spot]) -> Bool {
-  end = @anchor.point
+// A line that goes under something may seem to end there. What counts depends on the writing that
+// it comes from, so each test below is named for the lines that it serves.
+
+// Whether the line from a star's name or a target's number would go under a dot just before it
+// reaches its owner. Among dots that touch there may be no other way, so this only adds a cost.
+pub fn star_or_target_line_ends_under_neighbor(from: Point, owner: Spot, spots: [Spot]) -> Bool {
+  end = owner.point
   spots.any(spot => {
-    if not spot.is_solid or not spot.point.is_within(@anchor.radius + spot.radius + margin, end) {
+    if not spot.is_solid or not spot.point.is_within(owner.radius + spot.radius + margin, end) {
       return false
     }
 
     // Only the part of the line that's outside the owner can be seen, or hidden.
     ahead = ((spot.point.x - end.x) * (from.x - end.x) + (spot.point.y - end.y) * (from.y - end.y))
       / end.distance_to(from)
-    spot.point.is_within(spot.radius + 0.01, end.toward(from, max(ahead, @anchor.radius + 0.02)))
+    spot.point.is_within(spot.radius + 0.01, end.toward(from, max(ahead, owner.radius + 0.02)))
   })
 }
 
-// Whether a line from this point would go under one of the dots anywhere on its way. A dot that
-// touches the owner's doesn't count.
-pub fn Owner.is_behind(self, dots: [Spot], from: Point) -> Bool {
-  end = @anchor.point
-  dots.any(dot => {
-    dot.point.is_within(dot.radius + clearance, dot.point.nearest_between(end, from))
-      and not dot.point.is_within(dot.radius + @anchor.radius, end)
+// Whether the line from a star's name would go under a landmark anywhere on its way, so that a
+// reader would come to that star first. One that touches the star's own dot doesn't count.
+pub fn star_line_passes_under_landmark(from: Point, star: Spot, landmarks: [Spot]) -> Bool {
+  landmarks.any(dot => {
+    dot.point.is_within(dot.radius + clearance, dot.point.nearest_between(star.point, from))
+      and not dot.point.is_within(dot.radius + star.radius, star.point)
   })
 }
 
-// Whether a line would go under the cover's hub, and so seem to end at the pole.
+// Whether the line from a figure's name would go under this dot. One that it ends on doesn't count.
+pub fn figure_line_passes_under(from: Point, to: Point, dot: Spot) -> Bool {
+  dot.is_crossed_on_way_out(from, to)
+}
+
+// Whether any kind of line would go under the cover's hub, and so seem to end at the pole.
 pub fn passes_under_hub(from: Point, to: Point) -> Bool {
-  Spot { point: plane.center, radius: hub_radius }.is_passed(from, to)
+  Spot { point: plane.center, radius: hub_radius }.is_crossed_on_way_out(from, to)
 }
 
 // Whether a line would go under this on its way to a point outside it. A line to a point at its
 // very edge can't have the whole clearance.
-pub fn Spot.is_passed(self, from: Point, to: Point) -> Bool {
+fn Spot.is_crossed_on_way_out(self, from: Point, to: Point) -> Bool {
   nearest = @point.nearest_between(to, from)
   if not @point.is_within(@radius + clearance, nearest) { return false }
   to_end = @point.distance_to(to)

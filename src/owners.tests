@@ -32,3 +32,24 @@ test "a figure's anchor is near its middle, but off other figures if it can be" 
   expect spots[figures[1].first..figures[1].end].map(own => own.point)
     == row_of_stars(4, 8).stars.map(dot => dot.point)
 }
+
+// Each line runs straight up to (0, 30), from 10 mm below it.
+const below = Point { x: 0.0, y: 40.0 }
+
+test "a dot at a line's end is a neighbor, and one along the way is a landmark" {
+  owner = spot(0.0, 30.0)
+  (y, is_neighbor, is_landmark, is_passed_by_figure) = each(
+    (35.0, false, true, true),    // halfway along
+    (30.8, true, false, true),    // touching the owner's dot
+    (30.3, true, false, false),   // over the line's very end
+    (28.0, false, false, false),  // beyond it
+  )
+  dot = Spot { ..spot(0.0, y), is_solid: true }
+  expect star_or_target_line_ends_under_neighbor(below, owner, [dot]) == is_neighbor
+  expect star_line_passes_under_landmark(below, owner, [dot]) == is_landmark
+  expect figure_line_passes_under(below, owner.point, dot) == is_passed_by_figure
+}
+
+test "a mark hides no line, since it isn't solid" {
+  expect not star_or_target_line_ends_under_neighbor(below, spot(0.0, 30.0), [spot(0.0, 30.8)])
+}

@@ -35,7 +35,7 @@ const shortest_leader = 1.0
 const leader_cost = 3.0
 
 // A label would sooner go far than have its leader go under the dot next to its owner.
-const screened_cost = Search.nearby.budget
+const hidden_end_cost = Search.nearby.budget
 
 // Returns the leader that words in this area need, if any, and their place's cost with it. That was
 // `spent` without it. Returns none if they can't have one, and may give up at a cost of `limit`.
@@ -51,15 +51,20 @@ fn Room.join(
   if request.owner.is_plain(area, spots) { return (none, spent) }
   if spent + leader_cost >= limit { return none }
 
-  rules = rules_for(request.subject, search)
+  (rules, anchor) = (rules_for(request.subject, search), request.owner.anchor)
   line = try @first_open_leader(area, request, rules)
-  rim = line.to.toward(line.from, request.owner.anchor.radius + 0.4)
+  rim = line.to.toward(line.from, anchor.radius + 0.4)
   cost = spent + (leader_cost + @ink.cost_of_crossing(line.from, rim))
 
   // The cost comes first, since the rest looks at every bright dot on the disc.
   if cost >= limit { return none }
-  if rules.avoids_landmarks and @passes_landmark(line, request.owner) { return none }
-  (line, if request.owner.is_screened(line.from, spots) { cost + screened_cost } else { cost })
+  if rules.avoids_landmarks
+      and owners.star_line_passes_under_landmark(line.from, anchor, @landmarks) {
+    return none
+  }
+
+  is_hidden = owners.star_or_target_line_ends_under_neighbor(line.from, anchor, spots)
+  (line, if is_hidden { cost + hidden_end_cost } else { cost })
 }
 
 // Tries the owner's anchor, and then any other ends, nearest first. It's inline for speed.
@@ -83,9 +88,4 @@ fn Room.leader_to(self, end: Spot, area: Footprint, subject: Subject, rules: Rul
   if rules.avoids_writing and @labels.any(other => other.area.is_crossed(from, to)) { return none }
   if subject is :figure(own) and @figures.is_under_another(own, from, to) { return none }
   Leader { from, to }
-}
-
-// Whether a reader who follows the line from a star's name would come to another star first.
-fn Room.passes_landmark(self, line: Leader, star: Owner) -> Bool {
-  star.is_behind(@landmarks, line.from)
 }

@@ -54,7 +54,9 @@ fn Room.offer(edit self, request: Request, spots: [Spot], search: Search) {
 
   // A star's name whose best place nearby would mislead may go as far as it needs to.
   var found = @find(request, kind.size, spots, search)
-  if kind == :star and found?.leader is some(line) and @passes_landmark(line, request.owner) {
+  if kind == :star
+      and found?.leader is some(line)
+      and owners.star_line_passes_under_landmark(line.from, request.owner.anchor, @landmarks) {
     found = @find(request, kind.size, spots, :far)
   }
 
