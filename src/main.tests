@@ -2,6 +2,7 @@
 import file_details
 import server/scenarios { CommandResult, check_concurrent, read_file, run_command }
 import ./printout
+import ./samples { example_figures, example_stars, example_targets, messier }
 
 const oslo = "--latitude 59.9 --longitude 10.75 --zone Europe/Oslo"
 const sydney = "--latitude -33.87 --longitude 151.21 --zone +10"
@@ -777,11 +778,6 @@ fn expect_named_or_warned(result: CommandResult) {
       "star-wheel: warning: no room to name {unnamed.join(", ")}\n"
     }
 }
-
-const example_stars: Str = embed "../example/stars.csv"
-const example_figures: Str = embed "../example/figures.txt"
-const example_targets: Str = embed "../example/targets.csv"
-const messier: Str = embed "../test/messier.csv"
 
 const singapore = "--latitude 1.35 --longitude 103.82 --zone +8"
 

@@ -9,17 +9,13 @@ import ./lettering
 import ./plane { Point }
 import ./printout { Mark, Printout }
 import ./projection { Latitude, Projection }
+import ./samples { example_figures, example_stars, example_targets, messier }
 import ./sky { Figure, Position, Sky, Star, Target, TargetKind }
 import ./sphere
 import ./star_disc
 import ./star_list
 import ./target_list
 import ./targets { Meeting }
-
-const example_stars: Str = embed "../example/stars.csv"
-const example_figures: Str = embed "../example/figures.txt"
-const example_targets: Str = embed "../example/targets.csv"
-const messier: Str = embed "../test/messier.csv"
 
 fn example_sky() -> Sky {
   stars = star_list.parse(example_stars)
