@@ -1,5 +1,4 @@
-// Reads the star disc back, and holds its writing to the club's rules. It shares only the estimate
-// of a word's width with the code that places the writing.
+// Reads the star disc back, and holds its writing to the club's rules.
 import ./chart
 import ./clocks { Offset }
 import ./figure_list
@@ -9,6 +8,10 @@ import ./lettering
 import ./plane { Point }
 import ./printout { Mark, Printout }
 import ./projection { Latitude, Projection }
+import ./readback {
+  all_lines, all_writing, border, covers, distance_to_figure, distance_to_segment,
+  distance_to_writing, line_of, lines_from,
+}
 import ./samples { example_figures, example_stars, example_targets, messier }
 import ./sky { Figure, Position, Sky, Star, Target, TargetKind }
 import ./sphere
@@ -34,75 +37,6 @@ fn target(at: Int, right_ascension: F64, declination: F64) -> Target {
   }
 }
 
-// Returns points all around a piece of writing, about a quarter of a millimeter apart.
-fn border(text: Mark) -> List<Point> {
-  [:writing(middle, turn, size)] = text.outlines else panic("it's text")
-  (right, down) = (lettering.width(text.words, size) / 2.0, 0.57 * size)
-  corners = [(-right, -down), (right, -down), (right, down), (-right, down)]
-  List
-    .filled_by(4, side => {
-      (from, to) = (corners[side], corners[(side + 1) % 4])
-      count = (4.0 * (to.0 - from.0 + to.1 - from.1).abs()).ceil().to_int() else panic("it's small")
-      List.filled_by(count, at => F64(at) / F64(count)).map(share => {
-        printout.step(
-          middle,
-          turn,
-          from.0 + share * (to.0 - from.0),
-          from.1 + share * (to.1 - from.1),
-        )
-      })
-    })
-    .join([])
-}
-
-fn covers(text: Mark, point: Point) -> Bool {
-  [:writing(middle, turn, size)] = text.outlines else panic("it's text")
-  seen = printout.step(plane.center, -turn, point.x - middle.x, point.y - middle.y)
-  seen.y.abs() < 0.57 * size and seen.x.abs() < lettering.width(text.words, size) / 2.0
-}
-
-// Returns 0 for a point that the writing covers.
-fn distance_to_writing(point: Point, text: Mark) -> F64 {
-  [:writing(middle, turn, size)] = text.outlines else panic("it's text")
-  seen = printout.step(plane.center, -turn, point.x - middle.x, point.y - middle.y)
-  max(seen.x.abs() - lettering.width(text.words, size) / 2.0, 0.0)
-    .hypot(max(seen.y.abs() - 0.57 * size, 0.0))
-}
-
-fn distance_to_segment(point: Point, from: Point, to: Point) -> F64 {
-  (x, y) = (to.x - from.x, to.y - from.y)
-  if x == 0.0 and y == 0.0 { return point.distance_to(from) }
-  share = (((point.x - from.x) * x + (point.y - from.y) * y) / (x * x + y * y)).clamp(0.0, 1.0)
-  point.distance_to(Point { x: from.x + share * x, y: from.y + share * y })
-}
-
-fn distance_to_figure(point: Point, figure: chart.Drawing) -> F64 {
-  var nearest =
-    figure.stars.map(own => own.point.distance_to(point)).min() else panic("it has a star")
-  for curve in figure.curves {
-    for at in 1..curve.size {
-      nearest = min(nearest, distance_to_segment(point, curve[at - 1], curve[at]))
-    }
-  }
-
-  nearest
-}
-
-// Returns the far end of each line that starts at this writing and leads straight away from it.
-fn pointed_to(text: Mark, leaders: [List<Point>]) -> List<Point> {
-  around = border(text)
-  leaders
-    .filter(line => {
-      distance_to_segment(line[0], text.middle(), line[1]) < 0.005
-        and around.any(point => point.distance_to(line[0]) < 0.3)
-    })
-    .map(line => line[1])
-}
-
-fn all_writing(printed: Printout) -> List<Mark> {
-  printed.layer("star-names") + printed.layer("figure-names") + printed.layer("target-numbers")
-}
-
 // Draws the disc, checks every rule, and returns it. Names have to be distinct.
 fn checked(
   heavens: Sky,
@@ -115,8 +49,7 @@ fn checked(
   meeting = Meeting { hour: 21, longitude: 0.0, offset: Offset { minutes: 0 } }
   entries = targets.enter(listed, view, meeting).filter_map(entry => entry)
   printed = printout.read(star_disc.svg(plotted, view, labels.place(plotted, entries), entries))
-  (texts, leaders) =
-    (all_writing(printed), printed.layer("leaders").map(leader => leader.lines()[0]))
+  (texts, leaders) = (all_writing(printed), all_lines(printed))
   for at, text in texts {
     around = border(text)
     expect around.all(point => 3.2 < point.radius() < 70.0) and not covers(text, plane.center)
@@ -126,12 +59,12 @@ fn checked(
   }
 
   // Every line belongs to some writing, and can be seen.
-  expect texts.sum(text => pointed_to(text, leaders).size) == leaders.size
-  expect leaders.all(line => line[0].distance_to(line[1]) > 0.99)
+  expect texts.sum(text => lines_from(text, leaders).size) == leaders.size
+  expect leaders.all(line => line.from.distance_to(line.to) > 0.99)
 
   // With the cover on, a line goes under the hub only if it ends there.
   expect leaders.filter(line => {
-    line[1].radius() > 3.201 and distance_to_segment(plane.center, line[0], line[1]) < 3.2
+    line.to.radius() > 3.201 and line.distance_to(plane.center) < 3.2
   }) == []
 
   bright = plotted.dots.filter(dot => dot.magnitude <= 4000)
@@ -145,7 +78,7 @@ fn checked(
     expect_pointing(
       owner,
       spots.map(spot => spot.distance_to(text.middle())),
-      pointed_to(text, leaders).map(end => end.distance_to(spots[owner])),
+      line_of(text, leaders).map(line => line.to.distance_to(spots[owner])),
     )
   }
 
@@ -155,18 +88,18 @@ fn checked(
     expect_pointing(
       owner,
       figures.map(figure => distance_to_figure(text.middle(), figure)),
-      pointed_to(text, leaders).map(end => distance_to_figure(end, figures[owner])),
+      line_of(text, leaders).map(line => distance_to_figure(line.to, figures[owner])),
     )
 
     // Its line crosses no writing, however far it goes.
-    line = leaders.first_where(line => pointed_to(text, [line]).size == 1) else continue
+    line = line_of(text, leaders) else continue
     crossed = texts.filter(other => {
       other != text
-        and distance_to_segment(other.middle(), line[0], line[1]) < 30.0
-        and border(other).any(point => distance_to_segment(point, line[0], line[1]) < 0.2)
+        and line.distance_to(other.middle()) < 30.0
+        and border(other).any(point => line.distance_to(point) < 0.2)
         and List
-          .filled_by(1001, at => line[0].distance_to(line[1]) * F64(at) / 1000.0)
-          .any(along => covers(other, line[0].toward(line[1], along)))
+          .filled_by(1001, at => line.from.distance_to(line.to) * F64(at) / 1000.0)
+          .any(along => covers(other, line.from.toward(line.to, along)))
     })
 
     expect crossed.map(other => "{text.words} across {other.words}") == []
@@ -182,7 +115,7 @@ fn checked(
   in_figures = Set.of(heavens.figures.flat_map(figure => figure.strokes.join([])))
   notable = plotted.dots.filter(dot => dot.magnitude <= 4000 or in_figures.has(dot.star))
   for text in printed.layer("star-names") {
-    line = leaders.first_where(line => pointed_to(text, [line]).size == 1) else continue
+    line = line_of(text, leaders) else continue
     owner = bright.first_where(dot => dot.name == text.words) else panic("it's a star's name")
     others =
       notable.filter(dot => dot.point.distance_to(owner.point) > dot.radius() + owner.radius())
@@ -190,7 +123,7 @@ fn checked(
       continue
     }
 
-    passed = others.filter(dot => distance_to_segment(dot.point, line[0], line[1]) < dot.radius())
+    passed = others.filter(dot => line.distance_to(dot.point) < dot.radius())
     expect passed.map(dot => "{owner.name} under {dot.name}") == []
   }
 
@@ -202,11 +135,11 @@ fn checked(
 fn expect_figures_told_apart(figures: [Figure], dots: [chart.Dot], printed: Printout) {
   dots_by_star = Map.of(dots, dot => (dot.star, dot))
   members = Map.of(figures, figure => (figure.name, figure.strokes.join([])))
-  leaders = printed.layer("leaders").map(leader => leader.lines()[0])
+  leaders = all_lines(printed)
   paths = printed.layer("figures")
   var mistakes = List<Text>()
   for text in printed.layer("figure-names") {
-    leader = leaders.first_where(line => pointed_to(text, [line]).size == 1)
+    leader = line_of(text, leaders)
     own = members.get(text.words) else panic("it's a figure's name")
     for path in paths {
       if path.words == text.words { continue }
@@ -219,9 +152,9 @@ fn expect_figures_told_apart(figures: [Figure], dots: [chart.Dot], printed: Prin
       }
 
       line = leader else continue
-      passed = stars.filter(dot => distance_to_segment(dot.point, line[0], line[1]) < dot.radius())
+      passed = stars.filter(dot => line.distance_to(dot.point) < dot.radius())
       if passed.any(
-        dot => not own.has(dot.star) and dot.point.distance_to(line[1]) > dot.radius()
+        dot => not own.has(dot.star) and dot.point.distance_to(line.to) > dot.radius()
       ) {
         mistakes.push("{text.words} under {path.words}")
       }
@@ -276,11 +209,28 @@ fn is_walled_in(owner: chart.Dot, others: [chart.Dot], printed: Printout) -> Boo
   true
 }
 
-// `distances` are from the writing to all that it could belong to, and `misses` are from the end of
+// `distances` are from the writing to all that it could belong to, and `miss` is from the end of
 // its line, if it has one, to its owner.
-fn expect_pointing(owner: Int, distances: [F64], misses: [F64]) {
-  expect misses.size <= 1 and misses.all(miss => miss < 0.002)
-  expect misses.size == 1 or distances.count(distance => distance <= distances[owner]) == 1
+fn expect_pointing(owner: Int, distances: [F64], miss: F64?) {
+  match miss {
+    some(gap) => expect gap < 0.002
+    none => expect distances.count(distance => distance <= distances[owner]) == 1
+  }
+}
+
+fn find_mark(printed: Printout, layer: Str, words: Str) -> Mark {
+  printed.layer(layer).first_where(mark => mark.words == words) else panic("{words} isn't printed")
+}
+
+// Whether the way from the writing's middle to the end of its line touches this circle.
+fn leads_through(printed: Printout, text: Mark, center: Point, radius: F64) -> Bool {
+  line = line_of(text, all_lines(printed)) else return false
+  distance_to_segment(center, text.middle(), line.to) <= radius
+}
+
+fn leads_under_star(printed: Printout, text: Mark, name: Str) -> Bool {
+  [:circle(center, radius)] = find_mark(printed, "stars", name).outlines else panic("it's a dot")
+  leads_through(printed, text, center, radius)
 }
 
 test "the example lists are labeled by the rules, at any latitude" {
@@ -290,8 +240,8 @@ test "the example lists are labeled by the rules, at any latitude" {
 
 test "the Virgo galaxies are all numbered, and no writing is crossed by a line or hides anything" {
   printed = checked(example_sky(), each(51.45, -33.87), listed: target_list.parse(example_targets))
-  along_leaders = printed.layer("leaders").flat_map(leader => {
-    [from, to] = leader.lines()[0] else panic("it's straight")
+  along_leaders = all_lines(printed).flat_map(line => {
+    (from, to) = (line.from, line.to)
     List.filled_by(50, at => from.toward(to, from.distance_to(to) * F64(at + 1) / 50.0))
   })
 
@@ -351,30 +301,23 @@ test "from Mumbai or Los Angeles, no other figure's name is written across Pegas
   (latitude, listed, name): (F64, List<Target>, Str) =
     each((19.08, [], "Perseus"), (34.05, target_list.parse(messier), "Cassiopeia"))
   printed = checked(example_sky(), latitude, listed: listed)
-  text = printed.layer("figure-names").first_where(text => text.words == name)
-    else panic("there's room for it")
-  pegasus = printed.layer("figures").first_where(figure => figure.words == "Pegasus")
-    else panic("it's plotted")
+  text = find_mark(printed, "figure-names", name)
+  pegasus = find_mark(printed, "figures", "Pegasus")
   expect pegasus.lines().join([]).filter(point => covers(text, point)) == []
 }
 
 test "from Marseille, Gemini's line doesn't lead under Aldebaran" {
   printed = checked(example_sky(), 43.3, listed: target_list.parse(example_targets))
-  text = printed.layer("figure-names").first_where(text => text.words == "Gemini")
-    else panic("there's a way to one of its parts")
-  dot = printed.layer("stars").first_where(dot => dot.words == "Aldebaran") else panic("it rises")
-  [:circle(center, radius)] = dot.outlines else panic("a star is a circle")
-  expect pointed_to(text, printed.layer("leaders").map(leader => leader.lines()[0]))
-    .all(end => distance_to_segment(center, text.middle(), end) > radius)
+  expect not leads_under_star(printed, find_mark(printed, "figure-names", "Gemini"), "Aldebaran")
 }
 
 // The three dots of Orion's belt overlap.
 test "a star's line doesn't vanish under a neighbor, and seem to end there" {
   listed = each(target_list.parse(example_targets), [])
   printed = checked(example_sky(), each(60.0, 51.45, 35.0, 0.0, -33.87), listed: listed)
-  leaders = printed.layer("leaders").map(leader => leader.lines()[0])
+  leaders = all_lines(printed)
   for text in printed.layer("star-names") {
-    end = pointed_to(text, leaders).first() else continue
+    end = line_of(text, leaders)?.to else continue
     near = printed.layer("stars").filter(dot => dot.middle().distance_to(end) < 1.5)
     reached = List
       .filled_by(300, at => end.toward(text.middle(), 3.0 - F64(at) / 100.0))
@@ -388,12 +331,7 @@ test "a name moves rather than have its line go under a star of its figure" {
     each((34.05, false, "Alnitak", "Saiph"), (35.68, true, "Alioth", "Mizar"))
   listed = if has_targets { target_list.parse(example_targets) } else { [] }
   printed = checked(example_sky(), latitude, listed: listed)
-  text = printed.layer("star-names").first_where(text => text.words == name)
-    else panic("there's room for it")
-  dot = printed.layer("stars").first_where(dot => dot.words == other) else panic("it's plotted")
-  [:circle(center, radius)] = dot.outlines else panic("a star is a circle")
-  expect pointed_to(text, printed.layer("leaders").map(leader => leader.lines()[0]))
-    .all(end => distance_to_segment(center, text.middle(), end) > radius)
+  expect not leads_under_star(printed, find_mark(printed, "star-names", name), other)
 }
 
 // At 28° south, the names of Crux, Mimosa and Acrux close every way to Gacrux that its neighbors
@@ -409,8 +347,7 @@ test "from Singapore or Manila, Dubhe's name isn't across the pole from it" {
   name = printed.layer("star-names").first_where(text => text.words == "Dubhe")
   expect (name is not none) == has_room
   text = name else return
-  expect pointed_to(text, printed.layer("leaders").map(leader => leader.lines()[0]))
-    .all(end => distance_to_segment(plane.center, text.middle(), end) > 3.2)
+  expect not leads_through(printed, text, plane.center, 3.2)
 }
 
 // A ring of stars, one every 6 degrees of bearing, with a gap that's centered on the bearing
