@@ -1,24 +1,16 @@
-// Reads the star disc back, and holds its writing to the club's rules.
-import ./chart
-import ./clocks { Offset }
+// Draws skies that are hard to label. `checked` holds each of them to all the rules for writing, so
+// a test only says what else it expects.
 import ./figure_list
 import ./invented
-import ./labels
-import ./lettering
 import ./plane { Point }
 import ./printout { Mark, Printout }
-import ./projection { Latitude, Projection }
-import ./readback {
-  all_lines, all_writing, border, covers, distance_to_figure, distance_to_segment,
-  distance_to_writing, line_of, lines_from,
-}
+import ./readback { all_lines, all_writing, covers, distance_to_segment, line_of }
 import ./samples { example_figures, example_stars, example_targets, messier }
 import ./sky { Figure, Position, Sky, Star, Target, TargetKind }
 import ./sphere
-import ./star_disc
 import ./star_list
 import ./target_list
-import ./targets { Meeting }
+import ./writing_rules { checked }
 
 fn example_sky() -> Sky {
   stars = star_list.parse(example_stars)
@@ -34,187 +26,6 @@ fn target(at: Int, right_ascension: F64, declination: F64) -> Target {
     name: "T",
     kind: TargetKind.all[at % 5],
     position: Position { right_ascension, declination },
-  }
-}
-
-// Draws the disc, checks every rule, and returns it. Names have to be distinct.
-fn checked(
-  heavens: Sky,
-  latitude: Latitude,
-  per_patch: Int = 6,
-  listed: [Target] = [],
-) -> Printout {
-  view = Projection { latitude }
-  plotted = chart.plot(heavens, view, per_patch)
-  meeting = Meeting { hour: 21, longitude: 0.0, offset: Offset { minutes: 0 } }
-  entries = targets.enter(listed, view, meeting).filter_map(entry => entry)
-  printed = printout.read(star_disc.svg(plotted, view, labels.place(plotted, entries), entries))
-  (texts, leaders) = (all_writing(printed), all_lines(printed))
-  for at, text in texts {
-    around = border(text)
-    expect around.all(point => 3.2 < point.radius() < 70.0) and not covers(text, plane.center)
-    for index, other in texts {
-      expect index == at or not around.any(point => covers(other, point))
-    }
-  }
-
-  // Every line belongs to some writing, and can be seen.
-  expect texts.sum(text => lines_from(text, leaders).size) == leaders.size
-  expect leaders.all(line => line.from.distance_to(line.to) > 0.99)
-
-  // With the cover on, a line goes under the hub only if it ends there.
-  expect leaders.filter(line => {
-    line.to.radius() > 3.201 and line.distance_to(plane.center) < 3.2
-  }) == []
-
-  bright = plotted.dots.filter(dot => dot.magnitude <= 4000)
-  risen = listed.filter(sought => view.rises(sought.position))
-  spots = bright.map(dot => dot.point) + risen.map(sought => view.place(sought.position))
-  titles = bright.map(dot => dot.name) + List.filled_by(risen.size, at => "{at + 1}")
-  expect printed.layer("target-numbers").map(text => text.words).sorted()
-    == titles[bright.size..].sorted()
-  for text in printed.layer("star-names") + printed.layer("target-numbers") {
-    owner = titles.find(text.words) else panic("it's a star's name or a target's number")
-    expect_pointing(
-      owner,
-      spots.map(spot => spot.distance_to(text.middle())),
-      line_of(text, leaders).map(line => line.to.distance_to(spots[owner])),
-    )
-  }
-
-  for text in printed.layer("figure-names") {
-    figures = plotted.drawings
-    owner = figures.find_where(figure => figure.name == text.words) else panic("it's a figure's")
-    expect_pointing(
-      owner,
-      figures.map(figure => distance_to_figure(text.middle(), figure)),
-      line_of(text, leaders).map(line => distance_to_figure(line.to, figures[owner])),
-    )
-
-    // Its line crosses no writing, however far it goes.
-    line = line_of(text, leaders) else continue
-    crossed = texts.filter(other => {
-      other != text
-        and line.distance_to(other.middle()) < 30.0
-        and border(other).any(point => line.distance_to(point) < 0.2)
-        and List
-          .filled_by(1001, at => line.from.distance_to(line.to) * F64(at) / 1000.0)
-          .any(along => covers(other, line.from.toward(line.to, along)))
-    })
-
-    expect crossed.map(other => "{text.words} across {other.words}") == []
-  }
-
-  expect_figures_told_apart(heavens.figures, plotted.dots, printed)
-
-  names = printed.layer("star-names").map(text => text.words)
-  promised = bright.filter(dot => dot.name != "" and dot.magnitude <= 2000).first_items(20)
-  for dot in promised { expect dot.name.char_count() > 20 or names.has(dot.name) }
-
-  // A reader who follows a star's line comes to no other star first.
-  in_figures = Set.of(heavens.figures.flat_map(figure => figure.strokes.join([])))
-  notable = plotted.dots.filter(dot => dot.magnitude <= 4000 or in_figures.has(dot.star))
-  for text in printed.layer("star-names") {
-    line = line_of(text, leaders) else continue
-    owner = bright.first_where(dot => dot.name == text.words) else panic("it's a star's name")
-    others =
-      notable.filter(dot => dot.point.distance_to(owner.point) > dot.radius() + owner.radius())
-    if promised.any(dot => dot.star == owner.star) and is_walled_in(owner, others, printed) {
-      continue
-    }
-
-    passed = others.filter(dot => line.distance_to(dot.point) < dot.radius())
-    expect passed.map(dot => "{owner.name} under {dot.name}") == []
-  }
-
-  printed
-}
-
-// No figure's name touches the ink of another figure, whether that's a line or a star. Its line
-// goes under no star of another, unless they share that star, or the line ends on its dot.
-fn expect_figures_told_apart(figures: [Figure], dots: [chart.Dot], printed: Printout) {
-  dots_by_star = Map.of(dots, dot => (dot.star, dot))
-  members = Map.of(figures, figure => (figure.name, figure.strokes.join([])))
-  leaders = all_lines(printed)
-  paths = printed.layer("figures")
-  var mistakes = List<Text>()
-  for text in printed.layer("figure-names") {
-    leader = line_of(text, leaders)
-    own = members.get(text.words) else panic("it's a figure's name")
-    for path in paths {
-      if path.words == text.words { continue }
-      stars = (members.get(path.words) else panic("it's a figure")).filter_map(
-        index => dots_by_star.get(index)
-      )
-      if lies_across(text, path)
-          or stars.any(dot => distance_to_writing(dot.point, text) < dot.radius()) {
-        mistakes.push("{text.words} across {path.words}")
-      }
-
-      line = leader else continue
-      passed = stars.filter(dot => line.distance_to(dot.point) < dot.radius())
-      if passed.any(
-        dot => not own.has(dot.star) and dot.point.distance_to(line.to) > dot.radius()
-      ) {
-        mistakes.push("{text.words} under {path.words}")
-      }
-    }
-  }
-
-  expect mistakes == []
-}
-
-// A figure's lines are drawn in steps of a millimeter at most.
-fn lies_across(text: Mark, path: Mark) -> Bool {
-  (middle, reach) = (text.middle(), lettering.width(text.words, 2.5) / 2.0 + 3.0)
-  for line in path.lines() {
-    for at in 1..line.size {
-      (from, to) = (line[at - 1], line[at])
-      if not from.is_within(reach, middle) or from == to { continue }
-      for step in 0..=20 {
-        point = from.toward(to, from.distance_to(to) * F64(step) / 20.0)
-        if distance_to_writing(point, text) < path.style.stroke_width / 2.0 { return true }
-      }
-    }
-  }
-
-  false
-}
-
-// Whether a star's name has no place with a line that's well clear of the other dots and the hub.
-// Such a place is away from the other names, and its line meets it from above or below.
-fn is_walled_in(owner: chart.Dot, others: [chart.Dot], printed: Printout) -> Bool {
-  reach = lettering.width(owner.name, 1.9) / 2.0 + 1.5
-  names = printed.layer("star-names").filter(text => text.words != owner.name)
-  for bearing in 0..360 by 2 {
-    for distance in 5..60 by 5 {
-      middle = printout.step(owner.point, F64(bearing), 0.0, F64(distance))
-      slant = printout.degrees_apart(middle, Point {
-        x: middle.x - owner.point.x,
-        y: middle.y - owner.point.y,
-      })
-
-      if not (45.0 < slant < 135.0)
-          and 3.2 + reach < middle.radius() < 70.0 - reach
-          and distance_to_segment(plane.center, middle, owner.point) > 3.5
-          and others.all(
-            dot => distance_to_segment(dot.point, middle, owner.point) > dot.radius() + 0.3
-          )
-          and names.all(text => border(text).all(point => point.distance_to(middle) > reach)) {
-        return false
-      }
-    }
-  }
-
-  true
-}
-
-// `distances` are from the writing to all that it could belong to, and `miss` is from the end of
-// its line, if it has one, to its owner.
-fn expect_pointing(owner: Int, distances: [F64], miss: F64?) {
-  match miss {
-    some(gap) => expect gap < 0.002
-    none => expect distances.count(distance => distance <= distances[owner]) == 1
   }
 }
 
