@@ -19,11 +19,18 @@ const target_csv = "name,kind,ra,dec\nM42,nebula,5:35.3,-5:23"
 // A run has these options or not.
 const with_or_without: List<Text> = ["--targets targets", ""]
 
-fn with_tool(scene: fn()) {
+// Plays a scene on a machine that has these lists, each in a file of the same name. The file "bad"
+// has a mistake.
+fn with_tool(
+  stars: Str = star_csv,
+  figures: Str = "Rider: Alcor",
+  targets: Str = target_csv,
+  scene: fn(),
+) {
   files: [(Str, [u8])] = [
-    ("stars", star_csv),
-    ("figures", "Rider: Alcor"),
-    ("targets", target_csv),
+    ("stars", stars),
+    ("figures", figures),
+    ("targets", targets),
     ("bad", "ra,dec,mag\n1,95,3"),
   ]
   scenarios.run(main, autostart: false, files: files, scene)
@@ -319,17 +326,6 @@ const three_stars = """
   Canopus,6:24.0,-52:42,-0.7
   """
 
-fn run_with_targets(options: Str, list: Str, stars: Str = three_stars) -> CommandResult {
-  var result = CommandResult {}
-  with_tool(() => {
-    scenarios.write_file("stars", stars)
-    scenarios.write_file("targets", list)
-    result = run_command("{options} --targets targets --out o")
-  })
-
-  result
-}
-
 test "each target's season follows the summary" with scenarios {
   list = """
     name,kind,ra,dec
@@ -340,17 +336,19 @@ test "each target's season follows the summary" with scenarios {
     Albireo,double,19:30.7,+27:58
     """
   options = "--latitude 51.45 --longitude -2.59 --zone Europe/London --stars stars"
-  expect run_with_targets(options, list) == CommandResult {
-    stdout: """
-      Plotted 2 stars and 0 figures. Left out: 1 never rising, 0 thinned.
-      1. M42 (nebula): 33° high on 31 January
-      Omega Centauri (cluster): never rises
-      2. M31 (galaxy): 80° high on 18 November
-      3. M7 (cluster): 4° high on 6 August
-      4. Albireo (double): 67° high on 31 August
+  with_tool(stars: three_stars, targets: list, () => {
+    expect run_command("{options} --targets targets --out o") == CommandResult {
+      stdout: """
+        Plotted 2 stars and 0 figures. Left out: 1 never rising, 0 thinned.
+        1. M42 (nebula): 33° high on 31 January
+        Omega Centauri (cluster): never rises
+        2. M31 (galaxy): 80° high on 18 November
+        3. M7 (cluster): 4° high on 6 August
+        4. Albireo (double): 67° high on 31 August
 
-      """,
-  }
+        """,
+    }
+  })
 }
 
 test "seasons are for the club's hour, in the south too" with scenarios {
@@ -362,16 +360,18 @@ test "seasons are for the club's hour, in the south too" with scenarios {
     -43.02,6.8,galaxy,201.37,Centaurus A
     """
   options = "--latitude -33.87 --longitude 151.21 --zone +10 --stars stars --hour 20"
-  expect run_with_targets(options, list) == CommandResult {
-    stdout: """
-      Plotted 3 stars and 0 figures. Left out: 0 never rising, 0 thinned.
-      Polaris (double): never rises
-      1. 47 Tucanae (cluster): 52° high on 25 November
-      2. Coalsack, by Crux (other): 61° high on 2 June
-      3. Centaurus A (galaxy): 81° high on 11 June
+  with_tool(stars: three_stars, targets: list, () => {
+    expect run_command("{options} --targets targets --out o") == CommandResult {
+      stdout: """
+        Plotted 3 stars and 0 figures. Left out: 0 never rising, 0 thinned.
+        Polaris (double): never rises
+        1. 47 Tucanae (cluster): 52° high on 25 November
+        2. Coalsack, by Crux (other): 61° high on 2 June
+        3. Centaurus A (galaxy): 81° high on 11 June
 
-      """,
-  }
+        """,
+    }
+  })
 }
 
 test "seasons run over the new year and the end of February" with scenarios {
@@ -384,17 +384,19 @@ test "seasons run over the new year and the end of February" with scenarios {
     Spring,other,11.66,72.5
     """
   options = "--latitude 50 --longitude 0 --zone +0 --stars stars --hour 1"
-  expect run_with_targets(options, list) == CommandResult {
-    stdout: """
-      Plotted 2 stars and 0 figures. Left out: 1 never rising, 0 thinned.
-      1. Old year (other): 48° high on 31 December
-      2. New year (other): 90° high on 1 January
-      Grazing (other): never rises
-      3. Winter (other): 0° high on 28 February
-      4. Spring (other): 68° high on 1 March
+  with_tool(stars: three_stars, targets: list, () => {
+    expect run_command("{options} --targets targets --out o") == CommandResult {
+      stdout: """
+        Plotted 2 stars and 0 figures. Left out: 1 never rising, 0 thinned.
+        1. Old year (other): 48° high on 31 December
+        2. New year (other): 90° high on 1 January
+        Grazing (other): never rises
+        3. Winter (other): 0° high on 28 February
+        4. Spring (other): 68° high on 1 March
 
-      """,
-  }
+        """,
+    }
+  })
 }
 
 test "targets don't count toward a patch, and aren't thinned" with scenarios {
@@ -411,15 +413,17 @@ test "targets don't count toward a patch, and aren't thinned" with scenarios {
     Electra,3.75,24.11,3.7
     """
   options = "--latitude 51.45 --longitude -2.59 --zone +0 --stars stars --per-patch 2"
-  expect run_with_targets(options, list, stars) == CommandResult {
-    stdout: """
-      Plotted 2 stars and 0 figures. Left out: 0 never rising, 1 thinned.
-      1. M45 (cluster): 63° high on 4 January
-      2. M45 (nebula): 63° high on 4 January
-      3. NGC 188 (cluster): 56° high on 19 November
+  with_tool(stars: stars, targets: list, () => {
+    expect run_command("{options} --targets targets --out o") == CommandResult {
+      stdout: """
+        Plotted 2 stars and 0 figures. Left out: 0 never rising, 1 thinned.
+        1. M45 (cluster): 63° high on 4 January
+        2. M45 (nebula): 63° high on 4 January
+        3. NGC 188 (cluster): 56° high on 19 November
 
-      """,
-  }
+        """,
+    }
+  })
 }
 
 test "targets go with an invented sky" with scenarios {
@@ -428,25 +432,32 @@ test "targets go with an invented sky" with scenarios {
     The Smudge,galaxy,14.17,-10
     """
   options = "--latitude 28.61 --longitude 77.21 --zone +5:30 --invent 7 --hour 0"
-  expect run_with_targets(options, list) == CommandResult {
-    stdout: """
-      Plotted 1,078 stars and 43 figures. Left out: 68 never rising, 1,439 thinned.
-      1. The Smudge (galaxy): 51° high on 29 April
+  with_tool(stars: three_stars, targets: list, () => {
+    expect run_command("{options} --targets targets --out o") == CommandResult {
+      stdout: """
+        Plotted 1,078 stars and 43 figures. Left out: 68 never rising, 1,439 thinned.
+        1. The Smudge (galaxy): 51° high on 29 April
 
-      """,
-  }
+        """,
+    }
+  })
 }
 
 test "a mistake in a target is reported, even if it never rises" with scenarios {
   list = "name,kind,ra,dec\nM42,nebula,5.59,-5.4\nFar south,comet,3,-80\n"
-  expect run_with_targets("{oslo} --stars stars", list)
-    == refusal(1, "targets: line 3: kind has to be galaxy, cluster, nebula, double or other")
+  with_tool(stars: three_stars, targets: list, () => {
+    expect run_command("{oslo} --stars stars --targets targets --out o")
+      == refusal(1, "targets: line 3: kind has to be galaxy, cluster, nebula, double or other")
+  })
 }
 
 test "targets that never rise count toward the 120" with scenarios {
   rows = List.filled_by(121, at => "T{at + 1},other,{(at + 1) % 24},{at - 59}\n")
-  expect run_with_targets("{oslo} --stars stars", "name,kind,ra,dec\n{rows.join("")}")
-    == refusal(1, "targets: line 122: a wheel has 120 targets at most")
+  list = "name,kind,ra,dec\n{rows.join("")}"
+  with_tool(stars: three_stars, targets: list, () => {
+    expect run_command("{oslo} --stars stars --targets targets --out o")
+      == refusal(1, "targets: line 122: a wheel has 120 targets at most")
+  })
 }
 
 test "--hour is a whole hour, and needs a list of targets that can be read" with scenarios {
@@ -489,11 +500,6 @@ test "a target's mark is where a star in its place would be, and moves no star" 
 
 const bristol = "--latitude 51.45 --longitude -2.59 --zone +0"
 
-fn run_with_stars(options: Str, list: Str) -> CommandResult {
-  scenarios.write_file("stars", list)
-  run_command("{bristol} --stars stars {options} --out o")
-}
-
 fn saved_star_names() -> List<Text> {
   printout.read(saved("o/stars.svg")).layer("stars").map(dot => dot.words)
 }
@@ -511,11 +517,12 @@ test "--faintest thins the faint stars that rise, and the others count as never 
     Canopus,95.99,-52.7,-0.7
     Sigma Octantis,317.2,-88.96,5.4
     """
-  with_tool(() => {
-    scenarios.write_file("figures", "Summer Triangle: Vega, Deneb, Altair, Vega\n")
-    expect run_with_stars("--figures figures --faintest 4.5", list) == CommandResult {
-      stdout: "Plotted 4 stars and 1 figure. Left out: 2 never rising, 2 thinned.\n",
-    }
+  figure_lines = "Summer Triangle: Vega, Deneb, Altair, Vega\n"
+  with_tool(stars: list, figures: figure_lines, () => {
+    expect run_command("{bristol} --stars stars --figures figures --faintest 4.5 --out o")
+      == CommandResult {
+        stdout: "Plotted 4 stars and 1 figure. Left out: 2 never rising, 2 thinned.\n",
+      }
 
     expect saved_star_names() == ["Vega", "Altair", "Deneb", "Alcor"]
   })
@@ -523,7 +530,7 @@ test "--faintest thins the faint stars that rise, and the others count as never 
 
 test "--faintest leaves a figure its faint stars" with scenarios {
   with_tool(() => {
-    expect run_with_stars("--figures figures --faintest 2", star_csv).stdout
+    expect run_command("{bristol} --stars stars --figures figures --faintest 2 --out o").stdout
       == "Plotted 1 star and 1 figure. Left out: 1 never rising, 1 thinned.\n"
     expect saved_star_names() == ["Alcor"]
   })
@@ -538,9 +545,10 @@ test "--faintest and the stars are both rounded to a thousandth" with scenarios 
     Rounds up,210,20,4.5006
     Over,280,20,4.501
     """
-  with_tool(() => {
-    expect run_with_stars("--faintest {each("4.5", "4.4996", "4.5004")}", list).stdout
-      == "Plotted 3 stars and 0 figures. Left out: 0 never rising, 2 thinned.\n"
+  with_tool(stars: list, () => {
+    expect run_command(
+      "{bristol} --stars stars --faintest {each("4.5", "4.4996", "4.5004")} --out o"
+    ).stdout == "Plotted 3 stars and 0 figures. Left out: 0 never rising, 2 thinned.\n"
     expect saved_star_names() == ["Under", "Exact", "Rounds down"]
   })
 }
@@ -548,15 +556,15 @@ test "--faintest and the stars are both rounded to a thousandth" with scenarios 
 // 1.001 * 1000 is just under 1001 as a float.
 test "a star of exactly --faintest stays, across the whole range" with scenarios {
   magnitude = each("-30", "-1.001", "0", "1.001", "4.0005", "30")
-  with_tool(() => {
-    expect run_with_stars("--faintest {magnitude}", "ra,dec,mag\n0,20,{magnitude}").stdout
+  with_tool(stars: "ra,dec,mag\n0,20,{magnitude}", () => {
+    expect run_command("{bristol} --stars stars --faintest {magnitude} --out o").stdout
       == "Plotted 1 star and 0 figures. Left out: 0 never rising, 0 thinned.\n"
   })
 }
 
 test "without --faintest, no star is too faint" with scenarios {
-  with_tool(() => {
-    expect run_with_stars("", "ra,dec,mag\n0,20,30").stdout
+  with_tool(stars: "ra,dec,mag\n0,20,30", () => {
+    expect run_command("{bristol} --stars stars --out o").stdout
       == "Plotted 1 star and 0 figures. Left out: 0 never rising, 0 thinned.\n"
   })
 }
@@ -571,8 +579,8 @@ test "--per-patch applies along with --faintest" with scenarios {
     51 Pegasi,344.37,20.77,5.5
     Vega,279.23,38.78,0.0
     """
-  with_tool(() => {
-    expect run_with_stars("--per-patch 2 --faintest 4", list).stdout
+  with_tool(stars: list, () => {
+    expect run_command("{bristol} --stars stars --per-patch 2 --faintest 4 --out o").stdout
       == "Plotted 3 stars and 0 figures. Left out: 0 never rising, 3 thinned.\n"
     expect saved_star_names() == ["Vega", "Alcyone", "Atlas"]
   })
@@ -585,19 +593,18 @@ test "--faintest may leave no star, and changes no target, key or cover" with sc
     Deneb,310.36,45.28,1.3
     Canopus,95.99,-52.7,-0.7
     """
-  with_tool(() => {
-    scenarios.write_file(
-      "targets",
-      "name,kind,ra_deg,dec,mag\nM42,nebula,83.82,-5.39,4.0\nM57,nebula,283.4,33.03,8.8\n",
-    )
-    expect run_with_stars("--targets targets --faintest -1", list) == CommandResult {
-      stdout: """
-        Plotted 0 stars and 0 figures. Left out: 1 never rising, 2 thinned.
-        1. M42 (nebula): 33° high on 31 January
-        2. M57 (nebula): 72° high on 21 August
+  target_lines =
+    "name,kind,ra_deg,dec,mag\nM42,nebula,83.82,-5.39,4.0\nM57,nebula,283.4,33.03,8.8\n"
+  with_tool(stars: list, targets: target_lines, () => {
+    expect run_command("{bristol} --stars stars --targets targets --faintest -1 --out o")
+      == CommandResult {
+        stdout: """
+          Plotted 0 stars and 0 figures. Left out: 1 never rising, 2 thinned.
+          1. M42 (nebula): 33° high on 31 January
+          2. M57 (nebula): 72° high on 21 August
 
-        """,
-    }
+          """,
+      }
 
     expect run_command("{bristol} --stars stars --targets targets --out all").exit_code == 0
     expect saved("o/key.svg") == saved("all/key.svg")
@@ -619,8 +626,8 @@ test "--faintest thins an invented sky" with scenarios {
 
 test "a mistake in a star's row is reported, even if it's too faint to plot" with scenarios {
   list = "name,ra_deg,dec,mag\nVega,279.23,38.78,0.0\nDim,10,95,6.2\n"
-  with_tool(() => {
-    expect run_with_stars("--faintest 4.5", list)
+  with_tool(stars: list, () => {
+    expect run_command("{bristol} --stars stars --faintest 4.5 --out o")
       == refusal(1, "stars: line 3: dec has to be degrees from -90 to 90")
   })
 }
@@ -646,9 +653,9 @@ const summer_stars = """
 
 test "a run without targets leaves my own key.svg" with scenarios {
   mine = "name,ra_deg,dec,mag\nCapella,79.17,46.0,0.1\nCanopus,95.99,-52.7,-0.7\n"
-  with_tool(() => {
+  with_tool(stars: summer_stars, () => {
     scenarios.write_file("o/key.svg", mine)
-    expect run_with_stars("", summer_stars) == CommandResult {
+    expect run_command("{bristol} --stars stars --out o") == CommandResult {
       stdout: "Plotted 3 stars and 0 figures. Left out: 0 never rising, 0 thinned.\n",
     }
 
@@ -754,9 +761,9 @@ test "an option that's given twice is refused, and nothing is saved or removed" 
 
 test "a figure whose name is too long for the disc gets a warning" with scenarios {
   name = "Summer{" Triangle".repeat(each(30, 300))}"
-  with_tool(() => {
-    scenarios.write_file("figures", "{name}: Vega, Deneb, Altair, Vega\n")
-    expect run_with_stars("--figures figures", summer_stars) == CommandResult {
+  figure_lines = "{name}: Vega, Deneb, Altair, Vega\n"
+  with_tool(stars: summer_stars, figures: figure_lines, () => {
+    expect run_command("{bristol} --stars stars --figures figures --out o") == CommandResult {
       stdout: "Plotted 3 stars and 1 figure. Left out: 0 never rising, 0 thinned.\n",
       stderr: "star-wheel: warning: no room to name {name}\n",
     }
@@ -802,10 +809,7 @@ test "the example lists give a warning only for a figure that has no name" with 
       "142 stars and 23 figures. Left out: 18 never rising, 3",
     ),
   )
-  with_tool(() => {
-    scenarios.write_file("stars", example_stars)
-    scenarios.write_file("figures", example_figures)
-    scenarios.write_file("targets", example_targets)
+  with_tool(stars: example_stars, figures: example_figures, targets: example_targets, () => {
     scenarios.write_file("messier", messier)
     result = run_command("{options} --stars stars --figures figures --out o")
     expect result.stdout.starts_with("Plotted {plotted} thinned.\n")
@@ -823,16 +827,15 @@ test "every plotted figure is named on the disc or in the warning" (figures: [(M
     "Figure {9 - at}{" Major".repeat(figures[at].1)}: {figures[at].0.name}\n"
   })
 
-  with_tool(() => {
-    scenarios.write_file("figures", lines.join(""))
+  figure_lines = lines.join("")
+  with_tool(figures: figure_lines, () => {
     expect_named_or_warned(run_command("{oslo} --stars stars --figures figures --out o"))
   })
 }
 
 test "so is every figure of an invented sky, when the Messier objects take their room"
     with scenarios {
-  with_tool(() => {
-    scenarios.write_file("targets", messier)
+  with_tool(targets: messier, () => {
     result = run_command("{singapore} --invent 20 --targets targets --out o")
     expect_named_or_warned(result)
     expect result.stderr != ""
@@ -870,9 +873,9 @@ const walled_stars = """
 
 test "a figure that's walled in by another's stars gets the warning" with scenarios {
   wall = List.filled_by(25, at => "W{at % 24 + 1}").join(", ")
-  with_tool(() => {
-    scenarios.write_file("figures", "Heart: Core\nWall: {wall}\n")
-    result = run_with_stars("--figures figures", walled_stars)
+  figure_lines = "Heart: Core\nWall: {wall}\n"
+  with_tool(stars: walled_stars, figures: figure_lines, () => {
+    result = run_command("{bristol} --stars stars --figures figures --out o")
     expect result == CommandResult {
       stdout: "Plotted 25 stars and 2 figures. Left out: 0 never rising, 0 thinned.\n",
       stderr: "star-wheel: warning: no room to name Heart\n",
