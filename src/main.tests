@@ -245,25 +245,12 @@ test "with any amount of room, a run saves the new wheel or changes nothing" wit
   })
 }
 
-test "a run that's cut short never leaves discs from two wheels" with scenarios {
-  with_tool(() => {
-    expect run_command("{oslo} --stars stars --out o").exit_code == 0
-    simulate(() => { _ = run_command("{sydney} --stars stars --out o") })
-    if read_file("o/cover.svg") is some(cover_disc) {
-      expect cover_disc.contains("59.9° N") == saved("o/stars.svg").contains("59.9° N")
-    }
-
-    // The next run isn't stopped by a draft that was left, and clears it away.
-    expect run_command("{sydney} --stars stars --out o").exit_code == 0
-    expect files_in("o").keys().sorted() == ["cover.svg", "stars.svg"]
-  })
-}
-
-test "a run that's cut short never leaves a key beside another wheel, or a cover without its key"
+test "a run that's cut short never leaves sheets from two wheels, or a cover without the rest"
     with scenarios {
+  first = "{oslo} --stars stars {each(with_or_without)}"
   second = "{sydney} --stars stars --town Sydney {each(with_or_without)}"
   with_tool(() => {
-    expect run_command("{oslo} --stars stars --targets targets --out o").exit_code == 0
+    expect run_command("{first} --out o").exit_code == 0
     expect run_command("{second} --out new").exit_code == 0
     (before, wanted) = (files_in("o"), files_in("new"))
     simulate(() => { _ = run_command("{second} --out o") })
@@ -275,14 +262,16 @@ test "a run that's cut short never leaves a key beside another wheel, or a cover
         and (left == wheel or not left.has("cover.svg"))
     })
 
+    // The next run isn't stopped by a draft that was left, and clears it away.
     expect run_command("{sydney} --stars stars --out o").exit_code == 0
     expect files_in("o").keys().sorted() == ["cover.svg", "stars.svg"]
   })
 }
 
-test "two runs at once leave a key only if it's for the discs" with scenarios {
+test "two runs at once leave one run's discs, and a key only if it's for them" with scenarios {
+  first = "{oslo} --stars stars {each(with_or_without)} --out o"
   second = "{sydney} --stars stars {each(with_or_without)} --out o"
-  with_tool(() => check_concurrent("{oslo} --stars stars --targets targets --out o", second))
+  with_tool(() => check_concurrent(first, second))
 }
 
 test "the key is saved with targets, and removed without them" with scenarios {
@@ -310,12 +299,6 @@ test "a folder in the key's place stops a run before it changes anything" with s
     scenarios.write_file("o/key.svg/notes", "mine")
     before = files_in("o")
     expect run_command(second).exit_code == 3 and files_in("o") == before
-  })
-}
-
-test "two runs at once leave one run's pair of discs" with scenarios {
-  with_tool(() => {
-    check_concurrent("{oslo} --stars stars --out o", "{sydney} --stars stars --out o")
   })
 }
 
