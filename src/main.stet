@@ -61,7 +61,7 @@ table Sheet | threat: LogLine {
 
 type Failure = bad_list(LogLine) | bad_option(LogLine) | not_saved(LogLine)
 
-fn main() -> u8 {
+pub fn main() -> u8 {
   options = cli.read<Options>("star-wheel", reject_repeats: true) catch e { return cli.report(e) }
   run(options) catch failure {
     return match failure {
