@@ -21,6 +21,13 @@ pub const summer_stars = """
   Altair,297.7,8.87,0.8
   """
 
+pub const north_and_south_stars = """
+  name,ra_deg,dec,mag
+  Vega,279.23,38.78,0.0
+  Deneb,310.36,45.28,1.3
+  Canopus,95.99,-52.7,-0.7
+  """
+
 pub const target_csv = "name,kind,ra,dec\nM42,nebula,5:35.3,-5:23"
 
 // Plays a scene on a machine that has these lists, each in a file of the same name. The file "bad"

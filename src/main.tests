@@ -1,6 +1,8 @@
 // Tests of what the command plots and prints.
 import server/scenarios { CommandResult, run_command }
-import ./command { bristol, files_in, oslo, saved, summer_stars, sydney, with_tool }
+import ./command {
+  bristol, files_in, north_and_south_stars, oslo, saved, summer_stars, sydney, with_tool,
+}
 import ./printout
 import ./samples { example_figures, example_stars, example_targets, messier }
 
@@ -43,6 +45,25 @@ test "a figure in the file is saved as lines between its stars" with scenarios {
     })
 
     expect joined == ["Deneb to Vega", "Vega to Altair", "Deneb to Altair"]
+  })
+}
+
+test "a spreadsheet's lists make a wheel for the South Pole" with scenarios {
+  stars = [
+    "\u{feff}Name,Note,RA,Dec,Mag",
+    "Sirius,\"Brightest,\nby far\",6:45:09,-16:42:58,-1.46",
+    "Canopus,,6 24.0,-52 42,-0.74",
+    "Grazing,,12,0,1",
+    "Just up,,6e-05,-0:30,2",
+    "Vega,,18.6156,+38.78,0.03\r\n",
+  ].join("\r\n")
+  figures =
+    "\u{feff}# Two figures\r\nDog: sirius, CANOPUS\r\n\r\ndog: Sirius, Vega\r\nHarp: Vega\r\n"
+  pole = "--latitude -90 --longitude 0 --zone +0"
+  with_tool(stars, figures, () => {
+    expect run_command("{pole} --stars stars --figures figures --out o") == CommandResult {
+      stdout: "Plotted 3 stars and 1 figure. Left out: 2 never rising, 0 thinned.\n",
+    }
   })
 }
 
@@ -159,15 +180,9 @@ test "--per-patch applies along with --faintest" with scenarios {
 }
 
 test "--faintest may leave no star, and changes no target, key or cover" with scenarios {
-  list = """
-    name,ra_deg,dec,mag
-    Vega,279.23,38.78,0.0
-    Deneb,310.36,45.28,1.3
-    Canopus,95.99,-52.7,-0.7
-    """
   target_lines =
     "name,kind,ra_deg,dec,mag\nM42,nebula,83.82,-5.39,4.0\nM57,nebula,283.4,33.03,8.8\n"
-  with_tool(stars: list, targets: target_lines, () => {
+  with_tool(stars: north_and_south_stars, targets: target_lines, () => {
     expect run_command("{bristol} --stars stars --targets targets --faintest -1 --out o")
       == CommandResult {
         stdout: """
@@ -457,8 +472,9 @@ const walled_stars = """
   W24,88.06,54.83,2.5
   """
 
+const wall = List.filled_by(25, at => "W{at % 24 + 1}").join(", ")
+
 test "a figure that's walled in by another's stars gets the warning" with scenarios {
-  wall = List.filled_by(25, at => "W{at % 24 + 1}").join(", ")
   figure_lines = "Heart: Core\nWall: {wall}\n"
   with_tool(stars: walled_stars, figures: figure_lines, () => {
     result = run_command("{bristol} --stars stars --figures figures --out o")
@@ -468,5 +484,17 @@ test "a figure that's walled in by another's stars gets the warning" with scenar
     }
 
     expect_named_or_warned(result)
+  })
+}
+
+test "a figure that shares the wall around it is named, with no warning" with scenarios {
+  figure_lines = "Wall: {wall}\nCastle: {wall}\nCastle: Core\n"
+  with_tool(stars: walled_stars, figures: figure_lines, () => {
+    expect run_command("{bristol} --stars stars --figures figures --out o") == CommandResult {
+      stdout: "Plotted 25 stars and 2 figures. Left out: 0 never rising, 0 thinned.\n",
+    }
+
+    names = printout.read(saved("o/stars.svg")).layer("figure-names").map(text => text.words)
+    expect names.sorted() == ["Castle", "Wall"]
   })
 }

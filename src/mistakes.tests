@@ -1,6 +1,6 @@
 // Tests of how the command reports a mistake in a list. Each list's own tests have more kinds.
 import server/scenarios { read_file, run_command }
-import ./command { bristol, oslo, refusal, star_csv, with_tool }
+import ./command { bristol, files_in, north_and_south_stars, oslo, refusal, star_csv, with_tool }
 
 test "a mistake in a list is reported, and nothing is saved" with scenarios {
   with_tool(() => {
@@ -41,6 +41,30 @@ test "figures aren't lost behind a comment that ends in a CR" with scenarios {
     scenarios.write_file("mac", "# Ursa Major\rRider: Alcor\r")
     expect run_command("{oslo} --stars stars --figures mac --per-patch 1 --out o")
       == refusal(1, "mac: line 1: a CR isn't followed by an LF")
+  })
+}
+
+test "a figure's star has to be just one of the list's, whatever its case" with scenarios {
+  stars = "{north_and_south_stars}\nq Car,154.27,-61.33,3.4\nQ Car,113.92,-52.53,4.9\n"
+  with_tool(stars, figures: "Summer: Vega, Deneb\n\nCarina: Canopus, q Car\n", () => {
+    expect run_command("{bristol} --stars stars --figures figures --out o")
+      == refusal(1, "figures: line 3: 2 stars are called q Car")
+    expect files_in("o").is_empty()
+  })
+}
+
+test "ditto marks in a target list are reported at the first of them" with scenarios {
+  list = """
+    name,kind,ra_deg,dec,note
+    M42,nebula,83.82,-5.39,easy
+    M57,nebula,283.4,33.03,"
+    M27,nebula,299.9,22.72,"
+
+    """
+  with_tool(stars: north_and_south_stars, targets: list, () => {
+    expect run_command("{bristol} --stars stars --targets targets --out o")
+      == refusal(1, "targets: line 3: a quote runs on into another target's line")
+    expect files_in("o").is_empty()
   })
 }
 

@@ -1,6 +1,8 @@
 // Tests of the command's options: which are refused, and which get a warning.
-import server/scenarios { read_file, run_command }
-import ./command { bristol, files_in, oslo, refusal, saved, sydney, with_tool }
+import server/scenarios { CommandResult, read_file, run_command }
+import ./command {
+  bristol, files_in, north_and_south_stars, oslo, refusal, saved, sydney, with_tool,
+}
 
 test "an option that's out of range is refused" with scenarios {
   (name, value, others) = each(
@@ -57,6 +59,14 @@ test "the sky comes from a list or a seed, and not both" with scenarios {
   })
 }
 
+test "figures can't go with an invented sky, and nothing is saved" with scenarios {
+  with_tool(figures: "Summer: Vega, Deneb\n", () => {
+    expect run_command("{bristol} --invent 6 --figures figures --out o")
+      == refusal(2, "--figures needs --stars")
+    expect files_in("o").is_empty()
+  })
+}
+
 test "an option that's given twice is refused, and nothing is saved or removed" with scenarios {
   listed = "{oslo} --stars stars --figures figures --targets targets --out o"
   (options, name, again) = each(
@@ -88,6 +98,18 @@ test "a longitude with the wrong sign gets a warning" with scenarios {
   with_tool(() => {
     result = run_command("--latitude 40 --longitude 105 --zone -7 --stars stars --out o")
     expect result.exit_code == 0 and result.stderr.contains("West is negative")
+  })
+}
+
+test "a wheel with that warning is still made" with scenarios {
+  denver = "--latitude 39.74 --longitude 104.99 --zone -7"
+  with_tool(stars: north_and_south_stars, () => {
+    expect run_command("{denver} --stars stars --out o") == CommandResult {
+      stdout: "Plotted 2 stars and 0 figures. Left out: 1 never rising, 0 thinned.\n",
+      stderr: "star-wheel: warning: --zone is far from --longitude. West is negative in both.\n",
+    }
+
+    expect files_in("o").keys().sorted() == ["cover.svg", "stars.svg"]
   })
 }
 

@@ -2,7 +2,8 @@
 import file_details
 import server/scenarios { CommandResult, check_concurrent, read_file, run_command }
 import ./command {
-  bristol, files_in, oslo, refusal, saved, star_csv, summer_stars, sydney, target_csv, with_tool,
+  bristol, files_in, north_and_south_stars, oslo, refusal, saved, star_csv, summer_stars, sydney,
+  target_csv, with_tool,
 }
 import ./printout
 
@@ -25,6 +26,26 @@ test "a folder in the key's place stops a run before it changes anything" with s
     scenarios.write_file("o/key.svg/notes", "mine")
     before = files_in("o")
     expect run_command(second).exit_code == 3 and files_in("o") == before
+  })
+}
+
+// The reason is in the library's words, which are the same for all that isn't a plain file.
+test "a folder in the key's place is reported, and no disc is saved beside it" with scenarios {
+  reason = "it's a pipe, a socket or a device that can't be used here"
+  with_tool(stars: north_and_south_stars, () => {
+    scenarios.write_file("o/key.svg/notes.txt", "mine\n")
+    expect run_command("{bristol} --stars stars --out o")
+      == refusal(3, "the discs weren't saved: \"o/key.svg\": {reason}")
+    expect files_in("o").keys() == ["key.svg/notes.txt"]
+  })
+}
+
+test "a list in the key's place is refused, and no disc is saved beside it" with scenarios {
+  with_tool(() => {
+    scenarios.write_file("o/key.svg", north_and_south_stars)
+    expect run_command("{bristol} --stars o/key.svg --out o")
+      == refusal(2, "o/key.svg: it would be taken for an old key")
+    expect files_in("o").keys() == ["key.svg"] and saved("o/key.svg") == north_and_south_stars
   })
 }
 
