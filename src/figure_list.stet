@@ -5,8 +5,8 @@
 // Lines that start with the same name make one figure. Blank lines and # comments are skipped.
 
 import unicode
+import ./lists { Mistake }
 import ./sky { Figure, Star }
-import ./star_list { Mistake }
 
 pub fn parse(text: Str, stars: [Star]) -> List<Figure> {
   var stars_by_name = Map<Text, List<Int>>()

@@ -14,10 +14,11 @@ import ./figure_list
 import ./invented
 import ./key
 import ./labels
+import ./lists { Mistake }
 import ./projection { Projection }
 import ./sky { Magnitude, Sky, Target }
 import ./star_disc
-import ./star_list { Mistake }
+import ./star_list
 import ./target_list
 import ./targets { Entry, Meeting }
 import ./thinning

@@ -1,3 +1,5 @@
+import ./sky { Position }
+
 fn star(name: Str, right_ascension: F64, declination: F64, magnitude: sky.Magnitude) -> Star {
   Star { name, position: Position { right_ascension, declination }, magnitude }
 }

@@ -1,8 +1,8 @@
 // Reads the club's targets. The list is like a star list, with `kind` in place of `mag`.
 
 import csv
+import ./lists { Layout, Mistake, Row }
 import ./sky { Target, TargetKind }
-import ./star_list { Columns, Mistake }
 
 pub const most_targets = 120
 
@@ -16,49 +16,24 @@ spec fn is_read_in_full(text: [u8], targets: [Target]) -> Bool {
 pub fn parse(text: Str) -> List<Target> {
   claim if succeeds { is_read_in_full(text, result) }
 
-  read_rows(text) catch csv.ParseError(e) {
-    fail Mistake { line: e.line, message: "{e.kind.message()}" }
+  layout = Layout {
+    noun: "target",
+    detail: "kind",
+    needs_name_column: true,
+    most_rows: most_targets,
   }
+
+  lists.read(text, layout, row => parse_target(row))
 }
 
-fn read_rows(text: Str) -> List<Target> {
-  claim if succeeds { is_read_in_full(text, result) }
-
-  var reader = csv.reader(text, ','), targets = List<Target>()
-  _ = reader.next()  // An empty file leaves the row empty, so its columns are reported missing.
-  star_list.refuse_swallowed_rows(reader.row, "target", reader.line)
-  columns = star_list.find_columns(reader.row, "kind", reader.line)
-  if columns.name is none {
-    fail Mistake { line: reader.line, message: "no column is called name" }
+fn parse_target(row: Row) -> Target {
+  claim if succeeds {
+    result.name.size > 0 and identical(result.position, row.position)
   }
 
-  spec rows = csv.table_of(reader.remaining(), ',').size
-  while reader.next() {
-    invariant targets.size + csv.table_of(reader.remaining(), ',').size == rows
-    invariant targets.size <= most_targets
-
-    if targets.size == most_targets {
-      fail Mistake { line: reader.line, message: "a wheel has {most_targets} targets at most" }
-    }
-
-    star_list.refuse_swallowed_rows(reader.row, "target", reader.line)
-    targets.push(parse_target(reader.row, columns, reader.line))
-  }
-
-  if targets.is_empty() {
-    fail Mistake { line: reader.line, message: "the list has no targets" }
-  }
-
-  targets
-}
-
-fn parse_target(row: [Text], columns: Columns, line: Int) -> Target {
-  claim if succeeds { result.name.size > 0 and result.position.is_on_sky() }
-
-  position = star_list.parse_position(row, columns, line)
-  kind = TargetKind.from_name(row[columns.detail].trim().lower_ascii())
+  Row { line, name, position, detail } = row
+  kind = TargetKind.from_name(detail.lower_ascii())
     else fail Mistake { line, message: "kind has to be galaxy, cluster, nebula, double or other" }
-  name = star_list.name_in(row, columns)
   if name.is_empty() or name.char_list().any(letter => ends_line(letter)) {
     fail Mistake { line, message: "a target needs a name of one line" }
   }
