@@ -16,6 +16,7 @@ import ./key
 import ./labels
 import ./lists { Mistake }
 import ./projection { Projection }
+import ./saving
 import ./sky { Magnitude, Sky, Target }
 import ./star_disc
 import ./star_list
@@ -54,13 +55,15 @@ type Faintest = F64 where -30.0 <= it <= 30.0, "has to be a number from -30 to 3
 
 const default_hour: targets.Hour = 21
 
-table Sheet | threat: LogLine {
-  stars     | "a disc would be saved over it"
-  cover     | "a disc would be saved over it"
-  key       | "it would be taken for an old key"
+// Why a list can't be kept in a sheet's place. The words for the key date from when a run without
+// targets removed any key.svg. Such a run now reads the file first, and would leave a list alone.
+// It's refused all the same, since the next run with targets would save a key over it.
+table threat(sheet: saving.Sheet) -> LogLine {
+  :stars or :cover => "a disc would be saved over it"
+  :key             => "it would be taken for an old key"
 }
 
-type Failure = bad_list(LogLine) | bad_option(LogLine) | not_saved(LogLine)
+type Failure = bad_list(LogLine) | bad_option(LogLine) | not_saved(io.Error)
 
 pub fn main() -> u8 {
   options = cli.read<Options>("star-wheel", reject_repeats: true) catch e { return cli.report(e) }
@@ -68,7 +71,7 @@ pub fn main() -> u8 {
     return match failure {
       :bad_list(message) => io.report(1, "star-wheel: {message}")
       :bad_option(message) => io.report(2, "star-wheel: {message}")
-      :not_saved(message) => io.report(3, "star-wheel: {message}")
+      :not_saved(cause) => io.report(3, "star-wheel: the discs weren't saved: {cause}")
     }
   }
 
@@ -89,13 +92,13 @@ fn run(options: Options) {
   risen = entries.filter_map(entry => entry)
   key_sheet: Text? = if options.targets is none { none } else { key.svg(town.name, meeting, risen) }
   placed = labels.place(plotted, risen)
-  save_sheets(
+  saving.save_sheets(
     options.out.path(),
     star_disc.svg(plotted, view, placed, risen),
     key_sheet,
     cover.svg(town),
   ) catch e {
-    fail Failure.not_saved("the discs weren't saved: {e}")
+    fail Failure.not_saved(e)
   }
 
   unnamed = labels.unnamed(plotted.drawings, placed)
@@ -180,62 +183,12 @@ fn as_text(contents: [u8]) -> Str {
   }
 }
 
-// The key's place is refused even in a run that makes no key, since the next run may make one.
+// Refuses a list that's in the place of any sheet, whether or not this run makes that sheet.
 fn protect_list(list: cli.File?, folder: Path) {
   file = list else return
-  for sheet in Sheet.all {
-    is_in_the_way = io.is_same_file(file.path(), sheet.path(folder)) catch e {
-      fail Failure.not_saved("the discs weren't saved: {e}")
-    }
-
-    if is_in_the_way { fail Failure.bad_option("{file}: {sheet.threat}") }
-  }
+  in_the_way = saving.sheet_at(file.path(), folder) catch e { fail Failure.not_saved(e) }
+  if in_the_way is some(sheet) { fail Failure.bad_option("{file}: {threat(sheet)}") }
 }
-
-// The sheets are written as drafts first, so a full disk leaves the old wheel whole. Then the old
-// cover and key go first and the new cover comes last, so a run that's cut short can't leave sheets
-// from two different wheels. The lock does the same for two runs at once.
-fn save_sheets(folder: Path, stars: Str, key_sheet: Text?, cover_disc: Str) {
-  var sheets: List<(Sheet, Str)> = [(:stars, stars)]
-  if key_sheet is some(contents) { sheets.push((:key, contents)) }
-  sheets.push((:cover, cover_disc))
-
-  io.make_folders(folder)
-  _lock = io.lock("{folder}/")
-  refuse_unless_file(Sheet.key.path(folder))
-  takes_keys_place = key_sheet is not none or is_old_key(Sheet.key.path(folder))
-  remove_drafts(folder)  // A run that was cut short may have left some.
-  for (sheet, contents) in sheets {
-    io.stage(sheet.path(folder), contents, at: sheet.draft(folder)) catch e {
-      remove_drafts(folder)
-      fail e
-    }
-  }
-
-  io.remove(Sheet.cover.path(folder))
-  if takes_keys_place { io.remove(Sheet.key.path(folder)) }
-  for (sheet, _) in sheets { io.rename(sheet.draft(folder), sheet.path(folder)) }
-}
-
-// Drafting a sheet refuses a link or a folder in its place, but a key may be removed with no draft.
-fn refuse_unless_file(path: Path) {
-  found = io.stat_no_follow(path) else return
-  if found.kind != :file { fail io.error(path, :not_file) }
-}
-
-// A file that we may not read is someone else's.
-fn is_old_key(path: Path) -> Bool {
-  file = io.open(path) catch io.Error { reason: :missing | :denied, .. } { return false }
-  file.read_exact(0, key.opening.size) is some(start) and start == key.opening.bytes
-}
-
-fn remove_drafts(folder: Path) {
-  for sheet in Sheet.all { io.remove(sheet.draft(folder)) }
-}
-
-fn Sheet.path(self, folder: Path) -> Path { "{folder}/{@name}.svg" }
-
-fn Sheet.draft(self, folder: Path) -> Path { "{folder}/.{@name}.svg.draft" }
 
 fn summary(plotted: Chart) -> Text {
   stars = plotted.dots.size.with_noun("star", "stars")
