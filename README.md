@@ -71,7 +71,8 @@ to 30, and works with a list or an invented sky. A figure's stars are never thin
 
 **Targets.** Those that rise are numbered in the list's order, and are never thinned. Each is listed
 with its greatest height, and the date on which it gets there at `--hour`. That's a whole hour from
-0 to 23 on the outer row, and 21 by default. Any other is printed with the words "never rises".
+0 to 23 on the outer row, and 21 by default. A target that never rises only gets a line of output,
+such as `Omega Centauri (cluster): never rises`.
 
 **Names and numbers.** Every target gets its number, which you read with the pin above it. Figures
 and bright stars are named where there's room. Writing that could be taken for a neighbor's is

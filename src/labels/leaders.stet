@@ -12,8 +12,8 @@ data Rules {
   tries_other_ends: Bool = false,  // If the way to the anchor is blocked, it goes to another part.
 }
 
-// A long line for writing that could be left off isn't worth spoiling other writing for. A star's
-// search nearby ignores landmarks, since `offer` goes farther only if its best place passes one.
+// A figure's name, or a name that goes far, is better left off than joined across other writing. A
+// star's search nearby ignores landmarks, but if its best place passes one, `offer` searches far.
 table rules_for(subject: Subject, search: Search) -> Rules {
   :figure(_) | :far                    => Rules { avoids_writing: true, tries_other_ends: true }
   :figure(_) | _                       => Rules { avoids_writing: true }
@@ -24,7 +24,7 @@ table rules_for(subject: Subject, search: Search) -> Rules {
 }
 
 // A figure's leader crosses no writing, so later writing has to keep off it too.
-fn Label.keeps_off_its_leader(self, later: Footprint) -> Bool {
+fn Label.has_figure_leader_through(self, later: Footprint) -> Bool {
   @kind == :figure and @leader is some(line) and later.is_crossed(line.from, line.to)
 }
 
@@ -37,8 +37,8 @@ const leader_cost = 3.0
 // A label would sooner go far than have its leader go under the dot next to its owner.
 const hidden_end_cost = Search.nearby.budget
 
-// Returns the leader that words in this area need, if any, and their place's cost with it. That was
-// `spent` without it. Returns none if they can't have one, and may give up at a cost of `limit`.
+// Returns the leader that words in this area need, if any, and `spent` plus the leader's cost.
+// Returns none if they need one and can't have it, or as soon as it's known to cost `limit` in all.
 fn Room.join(
   self,
   area: Footprint,

@@ -156,10 +156,10 @@ inline fn Room.space_at(
   (area, try @ink.cost_of_covering(area, allowance))
 }
 
-// Nothing may lie on other writing, or on a leader that's kept clear. The ink map is too coarse to
-// be sure. This looks at every label, so only a place that would be the best so far gets it.
+// Nothing may lie on other writing, or on a figure's leader. The ink map is too coarse to be sure.
+// This looks at every label, so only a place that would be the best so far gets it.
 fn Room.is_free(self, area: Footprint) -> Bool {
-  not @labels.any(other => other.area.overlaps(area) or other.keeps_off_its_leader(area))
+  not @labels.any(other => other.area.overlaps(area) or other.has_figure_leader_through(area))
 }
 
 // Each place that a label may have, nearest first, as its distance and offset from the owner.
